@@ -1,0 +1,106 @@
+"""The Python side of syntax.stet. It parses source, and never runs it.
+
+The tree is the ast module's, except where that would make one idea look like another:
+
+- A docstring is a Docstring, and not a string.
+- A type annotation is an Annotation with nothing inside, since list[int] isn't indexing.
+- The indexes in table[1, 2] are Indexes, and not a Tuple.
+- An elif is in the field elif of its If, and not in orelse.
+"""
+import ast
+import warnings
+
+from stet import InvalidPython, Kind, Node, Tree
+
+# What the parser has to say about style, such as an unknown escape, isn't this tool's business.
+warnings.simplefilter("ignore")
+
+
+class Docstring(ast.AST):
+    _fields = ()
+
+
+class Annotation(ast.AST):
+    _fields = ()
+
+
+class Indexes(ast.AST):
+    _fields = ("elts",)
+
+
+CONSTANT_TYPES = ["int", "float", "complex", "str", "bytes", "bool", "None", "ellipsis"]
+DOCUMENTED = (ast.Module, ast.ClassDef, ast.FunctionDef, ast.AsyncFunctionDef)
+
+
+def parse(source):
+    try:
+        module = ast.parse(source)
+    except SyntaxError as error:
+        raise InvalidPython(error.lineno or None, error.msg)
+    except ValueError as error:
+        raise InvalidPython(None, str(error))
+    except (RecursionError, MemoryError):  # The parser raises either one when its stack is full.
+        raise InvalidPython(None, "too deeply nested or too large for Python's parser")
+
+    # This keeps a stack of its own, since the parser allows more depth than a recursion would.
+    nodes = []
+    pending = [(module, 1, 0, "", 0)]
+    while pending:
+        value, parent_line, parent, field, position = pending.pop()
+        line = getattr(value, "lineno", parent_line)
+        if isinstance(value, ast.AST):
+            below = [(child, line, len(nodes), name, at) for name, at, child in children(value)]
+            pending.extend(reversed(below))
+        nodes.append(Node(label(value, field), line, parent, field, position))
+    return Tree(nodes)
+
+
+def label(value, field):
+    if value is None:
+        return "None"
+    if isinstance(value, str) and field != "value":
+        return f"'{value}'"
+    return type(value).__name__
+
+
+def children(node):
+    """Yields the field, the position in it and the value of each thing that a node holds."""
+    for field, held in ast.iter_fields(node):
+        if held is None and not (isinstance(node, ast.Constant) and field == "value"):
+            continue
+        for position, child in enumerate(held if isinstance(held, list) else [held]):
+            name = "elif" if field == "orelse" and is_elif(node, child) else field
+            replacement = stand_in(node, field, position, child)
+            if replacement is not None:
+                replacement.lineno = child.lineno
+                child = replacement
+            yield name, position, child
+
+
+def is_elif(parent, child):
+    # An if inside an else block has to be indented, so only an elif lines up with its parent.
+    return isinstance(parent, ast.If) and isinstance(child, ast.If) and child.col_offset == parent.col_offset
+
+
+def stand_in(parent, field, position, child):
+    if field in ("annotation", "returns"):
+        return Annotation()
+    if field == "slice" and isinstance(child, ast.Tuple):
+        return Indexes(child.elts)
+    if field == "body" and position == 0 and isinstance(parent, DOCUMENTED):
+        if ast.get_docstring(parent, clean=False) is not None:
+            return Docstring()
+    return None
+
+
+def kinds():
+    found = [Kind(name, []) for name in CONSTANT_TYPES]
+    pending = [ast.AST]
+    while pending:
+        kind = pending.pop()
+        # Constant's subclasses are old names, such as Num, that no tree has.
+        subclasses = [] if kind is ast.Constant else kind.__subclasses__()
+        pending.extend(subclasses)
+        if not subclasses and not (kind.__doc__ or "").startswith("Deprecated"):
+            found.append(Kind(kind.__name__, [*kind._fields, *(["elif"] if kind is ast.If else [])]))
+    return found

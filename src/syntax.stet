@@ -1,0 +1,27 @@
+// Reads Python source with Python's own ast module. syntax.py answers the port.
+
+// A node of a syntax tree, or a plain value that one holds.
+pub data Node {
+  // An ast class such as For, a name in quotes such as 'print', or a constant's type such as int.
+  label: Text,
+  line: Size,
+  parent: Size,    // The parent's index in the tree. The root has its own.
+  field: Text,     // The parent's field that holds this node, such as body.
+  position: Size,  // Its index in that field, or 0 if the field isn't a list.
+}
+
+// The root is first, and every other node comes after its parent.
+pub data Tree { nodes: List<Node> } where every at in 1..nodes.size { nodes[at].parent < at }
+
+// A label that a tree can have, and the fields that go with it.
+pub data Kind { label: Text, fields: List<Text> }
+
+pub data InvalidPython { line: Int?, message: Text }
+
+pub port Python {
+  // It takes bytes, since a file may declare its own encoding.
+  parse(source: [u8]) readonly -> Tree fails InvalidPython
+
+  // Lists every label, apart from names in quotes.
+  kinds() readonly -> List<Kind>
+}

@@ -1,0 +1,62 @@
+// These tests call the real Python, in its sandbox.
+
+// Lists the field and the label of each node below the root, in the tree's order.
+fn dump(source: [u8]) -> Text {
+  Python.parse(source).nodes[1..].map(node => "{node.field}={node.label}").join(" ")
+}
+
+test "a tree has the ast module's classes and fields, with names and the types of constants" {
+  expect dump("x = None") == "body=Assign targets=Name id='x' ctx=Store value=Constant value=None"
+  expect dump("'a' + 1.5")
+    == "body=Expr value=BinOp left=Constant value=str op=Add right=Constant value=float"
+  expect dump("") == ""
+}
+
+test "a node knows its line, its parent and its position" {
+  expect Python.parse("pass\n\nx\n").nodes == [
+    Node { label: "Module", line: 1, parent: 0, field: "", position: 0 },
+    Node { label: "Pass", line: 1, parent: 0, field: "body", position: 0 },
+    Node { label: "Expr", line: 3, parent: 0, field: "body", position: 1 },
+    Node { label: "Name", line: 3, parent: 2, field: "value", position: 0 },
+    Node { label: "'x'", line: 3, parent: 3, field: "id", position: 0 },
+    Node { label: "Load", line: 3, parent: 3, field: "ctx", position: 0 },
+  ]
+}
+
+test "what only looks like another idea has a label or a field of its own" {
+  expect dump("'About.'\n'text'") == "body=Docstring body=Expr value=Constant value=str"
+  expect dump("x: list[int]").contains("annotation=Annotation simple=")
+  expect dump("a[1, 2]").contains("slice=Indexes elts=Constant")
+  expect dump("if a: pass\nelif b: pass").contains("elif=If")
+  expect dump("if a: pass\nelse:\n  if b: pass").contains("orelse=If")
+}
+
+test "a file is read in the encoding that it declares" {
+  expect dump(concat(["# coding: latin-1\ncaf", [0xe9]])).contains("id='café'")
+  expect dump("\u{feff}café\r\n").contains("id='café'")
+  expect dump(`x = "\ud800 \d"`).ends_with("value=str")
+}
+
+test "source that Python refuses is a failure" {
+  expect Python.parse("x = 1\nfor\n") fails InvalidPython { line: 2, .. }
+  expect Python.parse([0x78, 0xff]) fails InvalidPython { .. }
+  expect Python.parse("x\0") fails InvalidPython { .. }
+  expect Python.parse("# coding: runes\n") fails InvalidPython { .. }
+  expect Python.parse("-".repeat(100_000) + "1") fails InvalidPython { .. }
+  expect Python.parse("1" + "+1".repeat(100_000)) fails InvalidPython { .. }
+}
+
+test "a long chain of operators is read" {
+  expect Python.parse("1" + "+1".repeat(1500)).nodes.count(node => node.label == "Add") == 1500
+}
+
+test "the kinds are the labels that a tree can have" {
+  kinds = Map.of(Python.kinds(), kind => (kind.label, kind.fields))
+  expect kinds["If"] == ["test", "body", "orelse", "elif"]
+  expect ["Constant", "Docstring", "Indexes", "float"].all(label => kinds.has(label))
+  expect not ["stmt", "Num", "Index"].any(label => kinds.has(label))
+}
+
+test "any bytes give a tree or a failure" (source: List<u8>) {
+  _ = Python.parse(source) catch _ { return }
+}
