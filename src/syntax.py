@@ -69,6 +69,8 @@ def children(node):
         if held is None and not (isinstance(node, ast.Constant) and field == "value"):
             continue
         for position, child in enumerate(held if isinstance(held, list) else [held]):
+            if child is None and field == "kw_defaults":  # It only marks a parameter with no default.
+                continue
             name = "elif" if field == "orelse" and is_elif(node, child) else field
             replacement = stand_in(node, field, position, child)
             if replacement is not None:
