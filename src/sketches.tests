@@ -35,3 +35,11 @@ pub fn Sketch.course(self) -> Course {
 pub fn is_taught(prior: Set<Text>, lessons: [Lesson], concept: Str) -> Bool {
   prior.has(concept) or lessons.any(lesson => lesson.shown.any(shown => shown.concept == concept))
 }
+
+pub fn new_in(prior: Set<Text>, lessons: [Lesson], at: Int) -> Set<Text> {
+  Set.of(Idea.all.map(idea => Text(idea.name))).filter(concept => {
+    is_taught(prior, lessons[..at + 1], concept) and not is_taught(prior, lessons[..at], concept)
+  })
+}
+
+pub type SmallLimit = Int where 1 <= it <= 5

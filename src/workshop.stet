@@ -1,0 +1,95 @@
+// Reads a workshop's folder: workshop.json, and the Python files that it names.
+import io
+import json { Json }
+import ./catalog { Catalog, Definition }
+import ./course { Course, Exercise, Lesson, Occurrence }
+import ./names { Name }
+import ./pace { Limit }
+import ./syntax { Python }
+
+data Manifest is Json {
+  prior_knowledge: List<Name> = [],
+  max_new_concepts: Limit = pace.default_limit,
+  concepts: List<Definition> = [],
+  lessons: List<LessonEntry>,
+}
+
+data LessonEntry is Json {
+  name: Name,
+  examples: List<Name> = [],
+  exercises: List<ExerciseEntry> = [],
+}
+
+data ExerciseEntry is Json { name: Name, solution: Name }
+
+// No two of its lessons have the same name, and nor do two of its exercises.
+pub data Workshop { course: Course, limit: Limit }
+
+pub data InvalidWorkshop { message: Text }
+
+const manifest_name = "workshop.json"
+
+// A `limit` overrides the workshop's own.
+pub fn load(folder: Path, limit: Limit?) -> Workshop {
+  manifest = json.decode_strict<Manifest>(read_file(folder, manifest_name)) catch json.Error(e) {
+    fail invalid_manifest("{e}")
+  }
+
+  catalog = Catalog(manifest.concepts, Python.kinds()) catch e {
+    fail invalid_manifest("concept {e.name}: {e.reason}")
+  }
+
+  manifest.check_names(catalog)
+  var course = Course { prior: Set(), lessons: [] }
+  for concept in manifest.prior_knowledge { course.prior.add(concept) }
+  for entry in manifest.lessons { course.lessons.push(read_lesson(folder, entry, catalog)) }
+  Workshop { course, limit: limit else manifest.max_new_concepts }
+}
+
+fn invalid_manifest(reason: Str) -> InvalidWorkshop {
+  InvalidWorkshop { message: "{manifest_name}: {reason}" }
+}
+
+fn Manifest.check_names(self, catalog: Catalog) {
+  if @prior_knowledge.first_where(concept => not catalog.has(concept)) is some(concept) {
+    fail invalid_manifest("prior_knowledge: the catalog has no concept called {concept}")
+  }
+
+  if names.first_repeated(@lessons.map(lesson => lesson.name)) is some(name) {
+    fail invalid_manifest("two lessons are called {name}")
+  }
+
+  exercise_names = @lessons.flat_map(lesson => lesson.exercises.map(exercise => exercise.name))
+  if names.first_repeated(exercise_names) is some(name) {
+    fail invalid_manifest("two exercises are called {name}")
+  }
+}
+
+fn read_lesson(folder: Path, entry: LessonEntry, catalog: Catalog) -> Lesson {
+  Lesson {
+    name: entry.name,
+    shown: entry.examples.flat_map(file => read_concepts(folder, file, catalog)),
+    exercises: entry.exercises.map(exercise => Exercise {
+      name: exercise.name,
+      needs: read_concepts(folder, exercise.solution, catalog),
+    }),
+  }
+}
+
+fn read_concepts(folder: Path, file: Name, catalog: Catalog) -> List<Occurrence> {
+  tree = Python.parse(read_file(folder, file)) catch syntax.InvalidPython(e) {
+    place = if e.line is some(line) { "{file}:{line}" } else { "{file}" }
+    fail InvalidWorkshop { message: "{place}: {e.message}" }
+  }
+
+  catalog.recognize(tree)
+    .map(found => Occurrence { concept: found.concept, file, line: found.line })
+}
+
+fn read_file(folder: Path, file: Str) -> List<u8> {
+  path = folder.resolve_inside(file) catch _ {
+    fail invalid_manifest("{file} isn't inside the workshop's folder")
+  }
+
+  io.read(path) catch e { fail InvalidWorkshop { message: "{e.unquoted()}" } }
+}
