@@ -17,12 +17,16 @@ data Options {
 // A workshop is a folder that has a workshop.json.
 type Command =
   | check(workshop: cli.File)  // report early uses, and lessons that introduce too much
+  | skip(workshop: cli.File, lessons: Names)  // show what breaks without these lessons
+
+type Names = List<Text> where not it.is_empty()
 
 Options is cli.Cli { max_new as "--max-new N", command as "COMMAND" }
 
 fn run(options: Options) -> Report {
   match options.command {
     :check(folder) => reports.check(workshop.load(folder.path(), options.max_new))
+    :skip(folder, lessons) => reports.skip(workshop.load(folder.path(), options.max_new), lessons)
   }
 }
 
@@ -30,7 +34,13 @@ fn give_up(message: Str) -> u8 { io.report(2, "taught: {system.unquoted_line(mes
 
 fn main() -> u8 {
   options = cli.read<Options>("taught") catch e { return cli.report(e) }
-  report = run(options) catch e { return give_up(e.message) }
+  report = run(options) catch e {
+    return match e {
+      workshop.InvalidWorkshop(invalid) => give_up(invalid.message)
+      reports.UnknownName(unknown) => give_up(unknown.message)
+    }
+  }
+
   io.with_stdout(add => add(report.text)) catch e {
     return give_up("the output is incomplete: {e}")
   }

@@ -42,3 +42,11 @@ pub fn overloads(course: Course, limit: Limit) -> List<Overload> {
 
   overloads
 }
+
+// Picks the overloads of a shortened course that weren't there `before`, or have grown.
+pub fn worsened(before: [Overload], after: [Overload]) -> List<Overload> {
+  old_sizes = Map.of(before, overload => (overload.lesson, overload.concepts.size))
+  after.filter(overload => {
+    not (old_sizes.get(overload.lesson) is some(size) and overload.concepts.size <= size)
+  })
+}

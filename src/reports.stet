@@ -1,9 +1,12 @@
 // What each command prints.
 import ./course { Course, Use }
 import ./pace { Limit, Overload }
+import ./skipping
 import ./workshop { Workshop }
 
 pub data Report { text: Text, has_problems: Bool }
+
+pub data UnknownName { message: Text }
 
 pub fn check(workshop: Workshop) -> Report {
   early_uses = workshop.course.early_uses()
@@ -12,6 +15,39 @@ pub fn check(workshop: Workshop) -> Report {
   text.add(describe_overloads(overloads, workshop.limit))
   text.add("{count_problems(early_uses, overloads)}.\n")
   Report { text, has_problems: not early_uses.is_empty() or not overloads.is_empty() }
+}
+
+pub fn skip(workshop: Workshop, skipped: [Text]) -> Report {
+  for name in skipped {
+    if not workshop.course.lessons.any(lesson => lesson.name == name) {
+      fail UnknownName { message: "the workshop has no lesson called {name}" }
+    }
+  }
+
+  damage = skipping.skip(workshop.course, skipped, workshop.limit)
+  var text = describe_moved_concepts(workshop.course, damage.remaining)
+  text.add(describe_early_uses(damage.remaining, damage.early_uses))
+  text.add(describe_overloads(damage.overloads, workshop.limit))
+  text.add("Skipping causes {count_problems(damage.early_uses, damage.overloads)}.\n")
+  Report { text, has_problems: not damage.early_uses.is_empty() or not damage.overloads.is_empty() }
+}
+
+fn describe_moved_concepts(whole: Course, remaining: Course) -> Text {
+  introductions = remaining.introductions()
+  var text = ""
+  for concept, old_at in whole.introductions() {
+    at = introductions.get(concept) else {
+      text.add("{concept} is no longer taught\n")
+      continue
+    }
+
+    lesson = remaining.lessons[at].name
+    if lesson != whole.lessons[old_at].name {
+      text.add("{concept} is now introduced by lesson {lesson}\n")
+    }
+  }
+
+  text
 }
 
 fn count_problems(early_uses: [Use], overloads: [Overload]) -> Text {
