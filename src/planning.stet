@@ -1,0 +1,116 @@
+// Proposes a shorter course for the exercises that are wanted.
+import ./course { Course, Exercise, Use }
+import ./pace { Limit }
+
+// The exercise is set once the first `after` lessons are over.
+pub data Placement { exercise: Exercise, after: Size }
+
+// The placements are the only exercises of the plan, whichever ones its lessons came with.
+pub type Plan { pub readonly course: Course, pub readonly placements: List<Placement> }
+  // **No exercise is set before all its concepts are taught.**
+  claim every placed in @placements {
+    placed.after <= @course.lessons.size and is_ready(@course, placed.exercise, placed.after)
+  }
+
+pub spec fn is_ready(course: Course, exercise: Exercise, count: Int) -> Bool {
+  every need in exercise.needs { course.has_taught(need.concept, count) }
+}
+
+pub spec fn prepares_for(course: Course, wanted: [Exercise]) -> Bool {
+  every exercise in wanted { is_ready(course, exercise, course.lessons.size) }
+}
+
+pub data NeverTaught { untaught: List<Use> }
+
+pub fn propose(course: Course, wanted: [Exercise], limit: Limit) -> Plan {
+  claim succeeds == prepares_for(course, wanted)
+  claim if succeeds {
+    result.placements.size == wanted.size
+      and every at in 0..wanted.size { result.placements[at].exercise == wanted[at] }
+  }
+
+  // A plan can't make up a lesson, or prior knowledge.
+  claim if succeeds { is_part_of(result.course, course) }
+
+  untaught = untaught_uses(course, wanted)
+  if not untaught.is_empty() { fail NeverTaught { untaught } }
+
+  short = necessary_lessons(without_revision(course), wanted, limit)
+  introductions = short.introductions()
+  var placements = List<Placement>()
+  for exercise in wanted {
+    var after: Size = 0
+    for need in exercise.needs {
+      if introductions.get(need.concept) is some(at) { after = max(after, at + 1) }
+    }
+
+    placements.push(Placement { exercise, after })
+  }
+
+  Plan { course: short, placements }
+}
+
+pub spec fn is_part_of(short: Course, whole: Course) -> Bool {
+  short.prior == whole.prior and every lesson in short.lessons { whole.lessons.has(lesson) }
+}
+
+fn untaught_uses(course: Course, wanted: [Exercise]) -> List<Use> {
+  claim result.is_empty() == prepares_for(course, wanted)
+
+  introductions = course.introductions()
+  var untaught = List<Use>()
+  for exercise in wanted {
+    for need in exercise.needs {
+      if not course.prior.has(need.concept) and not introductions.has(need.concept) {
+        untaught.push(Use { exercise: exercise.name, need })
+      }
+    }
+  }
+
+  untaught
+}
+
+// Leaves out the lessons that introduce nothing. At most one for each concept remains, which keeps
+// the search short however long the workshop is.
+fn without_revision(course: Course) -> Course {
+  claim is_part_of(result, course)
+  claim every concept: Text {
+    result.has_taught(concept, result.lessons.size)
+      == course.has_taught(concept, course.lessons.size)
+  }
+
+  var short = Course { prior: course.prior, lessons: [] }
+  for at, concepts in pace.new_concepts(course) {
+    invariant is_part_of(short, course)
+    invariant every concept: Text {
+      short.has_taught(concept, short.lessons.size) == course.has_taught(concept, at)
+    }
+
+    if not concepts.is_empty() { short.lessons.push(course.lessons[at]) }
+  }
+
+  short
+}
+
+// Drops each lesson whose loss breaks no wanted exercise, and adds to no overload.
+//
+// It goes from last to first, for two reasons. That prefers the lesson that was written to
+// introduce a concept to a later one that happens to show it. And dropping an earlier lesson can't
+// make a later one unnecessary, so one pass is enough.
+fn necessary_lessons(course: Course, wanted: [Exercise], limit: Limit) -> Course {
+  claim is_part_of(result, course)
+  claim if prepares_for(course, wanted) { prepares_for(result, wanted) }
+
+  overloads = pace.overloads(course, limit)
+  var short = course
+  for at in reverse 0..course.lessons.size {
+    var shorter = short
+    _ = shorter.lessons.remove(at)
+    if untaught_uses(shorter, wanted).is_empty()
+        and pace.worsened(overloads, pace.overloads(shorter, limit)).is_empty() {
+      short = shorter
+    }
+  }
+
+  short
+}
