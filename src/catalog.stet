@@ -15,10 +15,10 @@ pub data Sighting { concept: Name, line: Size }
 
 pub data InvalidConcept { name: Name, reason: Text }
 
-const built_in: [u8] = embed "catalog.json"
+const built_in_json: [u8] = embed "catalog.json"
 
 pub fn Catalog.new(added: [Definition], kinds: [Kind]) -> Catalog {
-  var definitions = json.decode_strict<List<Definition>>(built_in) catch _ {
+  var definitions = json.decode_strict<List<Definition>>(built_in_json) catch _ {
     panic("catalog.json is a list of definitions")
   }
 
@@ -28,6 +28,10 @@ pub fn Catalog.new(added: [Definition], kinds: [Kind]) -> Catalog {
   }
 
   Catalog { entries: definitions.map(definition => compile(definition, kinds)) }
+}
+
+pub fn Catalog.built_in(kinds: [Kind]) -> Catalog {
+  Catalog([], kinds) catch _ { panic("the concepts in catalog.json are valid") }
 }
 
 fn compile(definition: Definition, kinds: [Kind]) -> Entry {

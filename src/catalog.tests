@@ -71,7 +71,7 @@ const samples: List<(Text, Text)> = [
 ]
 
 test "each sample has the concepts that a reader would see in it" {
-  catalog = Catalog([], Python.kinds())
+  catalog = Catalog.built_in(Python.kinds())
   for (source, expected) in samples {
     found = catalog.recognize(Python.parse(source)).map(sighting => sighting.concept).sorted()
     expect (source, found.join(" ")) == (source, expected.words().list().sorted().join(" "))
@@ -79,13 +79,13 @@ test "each sample has the concepts that a reader would see in it" {
 }
 
 test "every built-in concept has a sample" {
-  for definition in Catalog([], Python.kinds()).definitions() {
+  for definition in Catalog.built_in(Python.kinds()).definitions() {
     expect samples.any(((_, expected)) => expected.words().has(definition.name))
   }
 }
 
 test "a concept is sighted once, at its first line" {
-  expect Catalog([], Python.kinds()).recognize(Python.parse("\na[:]\nx = a[:]\n"))
+  expect Catalog.built_in(Python.kinds()).recognize(Python.parse("\na[:]\nx = a[:]\n"))
     == [Sighting { concept: "slicing", line: 2 }, Sighting { concept: "assignment", line: 3 }]
 }
 

@@ -4,8 +4,10 @@
 import cli
 import io
 import system
+import ./catalog { Catalog }
 import ./pace { Limit }
 import ./reports { Report }
+import ./syntax { Python }
 import ./workshop
 
 // Checks that a workshop's exercises use only ideas that have already been taught.
@@ -18,15 +20,21 @@ data Options {
 type Command =
   | check(workshop: cli.File)  // report early uses, and lessons that introduce too much
   | skip(workshop: cli.File, lessons: Names)  // show what breaks without these lessons
+  | plan(workshop: cli.File, exercises: Names)  // propose a course for these exercises
+  | concepts(workshop: cli.File?)  // list the catalog, and where a workshop teaches each concept
 
 type Names = List<Text> where not it.is_empty()
 
 Options is cli.Cli { max_new as "--max-new N", command as "COMMAND" }
 
 fn run(options: Options) -> Report {
+  limit = options.max_new
   match options.command {
-    :check(folder) => reports.check(workshop.load(folder.path(), options.max_new))
-    :skip(folder, lessons) => reports.skip(workshop.load(folder.path(), options.max_new), lessons)
+    :check(folder) => reports.check(workshop.load(folder.path(), limit))
+    :skip(folder, lessons) => reports.skip(workshop.load(folder.path(), limit), lessons)
+    :plan(folder, exercises) => reports.plan(workshop.load(folder.path(), limit), exercises)
+    :concepts(some(folder)) => reports.concepts(workshop.load(folder.path(), limit))
+    :concepts(none) => reports.built_in_concepts(Catalog.built_in(Python.kinds()))
   }
 }
 

@@ -1,6 +1,9 @@
 // What each command prints.
-import ./course { Course, Use }
+import unicode
+import ./catalog { Catalog }
+import ./course { Course, Exercise, Use }
 import ./pace { Limit, Overload }
+import ./planning { Plan }
 import ./skipping
 import ./workshop { Workshop }
 
@@ -48,6 +51,71 @@ fn describe_moved_concepts(whole: Course, remaining: Course) -> Text {
   }
 
   text
+}
+
+pub fn plan(workshop: Workshop, exercise_names: [Text]) -> Report {
+  wanted = find_exercises(workshop.course, exercise_names)
+  proposed = planning.propose(workshop.course, wanted, workshop.limit) catch e {
+    text = describe_early_uses(workshop.course, e.untaught)
+    return Report { text: "{text}No course can be made from these lessons.\n", has_problems: true }
+  }
+
+  var text = ""
+  for at, step in describe_steps(proposed) { text.add("{at + 1}. {step}\n") }
+  text.add(describe_overloads(pace.overloads(proposed.course, workshop.limit), workshop.limit))
+  all_lessons = workshop.course.lessons.size.with_noun("lesson", "lessons")
+  text.add("This takes {proposed.course.lessons.size} of {all_lessons}.\n")
+  Report { text, has_problems: false }
+}
+
+// Returns them in the workshop's order, once each.
+fn find_exercises(course: Course, names: [Text]) -> List<Exercise> {
+  exercises = course.lessons.flat_map(lesson => lesson.exercises)
+  known = Set.of(exercises.map(exercise => Text(exercise.name)))
+  if names.first_where(name => not known.has(name)) is some(name) {
+    fail UnknownName { message: "the workshop has no exercise called {name}" }
+  }
+
+  wanted = Set.of(names)
+  exercises.filter(exercise => wanted.has(exercise.name))
+}
+
+fn describe_steps(plan: Plan) -> List<Text> {
+  var steps = exercises_after(plan, 0)
+  for at, concepts in pace.new_concepts(plan.course) {
+    steps.push("lesson {plan.course.lessons[at].name}: {concepts.keys().join(", ")}")
+    steps.append(exercises_after(plan, at + 1))
+  }
+
+  steps
+}
+
+fn exercises_after(plan: Plan, lesson_count: Int) -> List<Text> {
+  placements = plan.placements.filter(placed => placed.after == lesson_count)
+  placements.map(placed => "exercise {placed.exercise.name}")
+}
+
+pub fn built_in_concepts(catalog: Catalog) -> Report {
+  rows: List<List<Text>> = catalog.definitions().map(concept => [concept.name, concept.about])
+  Report { text: unicode.format_table(rows, []), has_problems: false }
+}
+
+pub fn concepts(workshop: Workshop) -> Report {
+  introductions = workshop.course.introductions()
+  var rows = List<List<Text>>()
+  for concept in workshop.catalog.definitions() {
+    source: Text = if introductions.get(concept.name) is some(at) {
+      "lesson {workshop.course.lessons[at].name}"
+    } else if workshop.course.prior.has(concept.name) {
+      "prior knowledge"
+    } else {
+      "not taught"
+    }
+
+    rows.push([concept.name, source, concept.about])
+  }
+
+  Report { text: unicode.format_table(rows, []), has_problems: false }
 }
 
 fn count_problems(early_uses: [Use], overloads: [Overload]) -> Text {

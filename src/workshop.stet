@@ -23,7 +23,7 @@ data LessonEntry is Json {
 data ExerciseEntry is Json { name: Name, solution: Name }
 
 // No two of its lessons have the same name, and nor do two of its exercises.
-pub data Workshop { course: Course, limit: Limit }
+pub data Workshop { catalog: Catalog, course: Course, limit: Limit }
 
 pub data InvalidWorkshop { message: Text }
 
@@ -43,7 +43,7 @@ pub fn load(folder: Path, limit: Limit?) -> Workshop {
   var course = Course { prior: Set(), lessons: [] }
   for concept in manifest.prior_knowledge { course.prior.add(concept) }
   for entry in manifest.lessons { course.lessons.push(read_lesson(folder, entry, catalog)) }
-  Workshop { course, limit: limit else manifest.max_new_concepts }
+  Workshop { catalog, course, limit: limit else manifest.max_new_concepts }
 }
 
 fn invalid_manifest(reason: Str) -> InvalidWorkshop {
