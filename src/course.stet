@@ -39,16 +39,7 @@ pub fn Course.introductions(self) -> Map<Text, Size> {
 
   var introductions = Map<Text, Size>()
   for at, lesson in @lessons {
-    invariant every concept, first in introductions { first < at and @introduces(first, concept) }
-    invariant every concept: Text {
-      @has_taught(concept, at) == (@prior.has(concept) or introductions.has(concept))
-    }
-
     for done, shown in lesson.shown {
-      invariant every concept, first in introductions {
-        first <= at and @introduces(first, concept)
-      }
-
       invariant every concept: Text {
         (@has_taught(concept, at) or any i in 0..done { lesson.shown[i].concept == concept })
           == (@prior.has(concept) or introductions.has(concept))

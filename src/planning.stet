@@ -81,11 +81,6 @@ fn without_revision(course: Course) -> Course {
 
   var short = Course { prior: course.prior, lessons: [] }
   for at, concepts in pace.new_concepts(course) {
-    invariant is_part_of(short, course)
-    invariant every concept: Text {
-      short.has_taught(concept, short.lessons.size) == course.has_taught(concept, at)
-    }
-
     if not concepts.is_empty() { short.lessons.push(course.lessons[at]) }
   }
 
