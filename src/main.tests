@@ -139,6 +139,33 @@ test "a file that's missing or isn't Python is refused" with scenarios {
   })
 }
 
+// A notebook is JSON, which Python reads as one dictionary, with the code inside its strings.
+fn notebook(code: Str) -> Text {
+  cell = `{"cell_type": "code", "execution_count": null, "source": ["CODE"]}`.replace("CODE", code)
+  `{"cells": [CELL], "metadata": {}, "nbformat": 4, "nbformat_minor": 5}`.replace("CELL", cell)
+}
+
+fn refused_as_notebook(file: Str) -> CommandResult {
+  refused("{file}: a notebook can't be read, so put its code in a Python file")
+}
+
+test "a notebook is refused, as an example or as a solution" with scenarios {
+  with_workshop(() => {
+    write_file("w/intro.ipynb", notebook("x = 1"))
+    write_file("w/tail.ipynb", notebook("for a in b[1:]: print(a)"))
+    write_file(
+      "w/workshop.json",
+      `{"lessons": [{"name": "intro", "examples": ["intro.ipynb"],`
+        + `"exercises": [{"name": "tail", "solution": "tail.ipynb"}]}]}`,
+    )
+    expect run_command("check w") == refused_as_notebook("intro.ipynb")
+
+    write_file("w/tail.IPYNB", notebook("b[1:]"))
+    edit_manifest("tail.py", "tail.IPYNB")
+    expect run_command("plan w tail") == refused_as_notebook("tail.IPYNB")
+  })
+}
+
 test "skip shows where concepts go, and what breaks that didn't before" with scenarios {
   with_workshop(() => {
     expect run_command("skip w lists --max-new 2") == printed(1, [
