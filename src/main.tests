@@ -166,6 +166,35 @@ test "a notebook is refused, as an example or as a solution" with scenarios {
   })
 }
 
+test "no command passes on a notebook, wherever it's listed and however it's spelled"
+    with scenarios {
+  with_workshop(() => {
+    name = each("a.ipynb", "a.IPYNB", "a.py.iPyNb", ".ipynb", "week 1/é.Ipynb")
+    write_file("w/{name}", notebook("while a: b"))
+
+    // These paths all lead to the same file.
+    for file in ["{name}", "./{name}", "{name}/", "{name}//./"] {
+      for replaced in ["lists.py", "tail.py", "slices.py", "each.py"] {
+        edit_manifest(replaced, file)
+        for command in ["check w", "skip w lists slices", "plan w last", "concepts w"] {
+          expect run_command(command) == refused_as_notebook(file)
+        }
+      }
+    }
+  })
+}
+
+test "a file with any other name has its code read" with scenarios {
+  with_workshop(() => {
+    file = each("a", "a.txt", "ipynb", "a_ipynb", "a.ipynb.py", "a.ipynb/b.py")
+    write_file("w/{file}", "while a: b")
+    edit_manifest("last.py", file)
+    expect run_command("plan w last").stdout.starts_with("{file}:1: exercise last needs while-loop")
+    edit_manifest("loops.py", file)
+    expect run_command("skip w loops").stdout.contains("while-loop is no longer taught")
+  })
+}
+
 test "skip shows where concepts go, and what breaks that didn't before" with scenarios {
   with_workshop(() => {
     expect run_command("skip w lists --max-new 2") == printed(1, [
