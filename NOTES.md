@@ -3,6 +3,7 @@
 ## Open questions about the spec
 - **How much is "too much" for one lesson?** The spec gives no number. It's more than 6 new concepts, unless the instructor sets another limit.
 - **Which lessons are "necessary"?** Any example teaches all that it shows, so one late lesson could stand in for a whole workshop, and swamp its learners. A lesson is therefore necessary if leaving it out would leave a wanted exercise with an untaught concept, or would overload a later lesson. No lesson of a proposed course can be left out, but another choice of lessons may be shorter.
+- **Should a notebook be refused under another name?** It's known only by `.ipynb` on the name that workshop.json lists, since files with other names are to be read as Python. So a notebook that's listed as `intro.json`, or through a link called `intro.py`, is read as one dictionary, and can pass despite rule 6.
 
 ## Rules that must always hold
 1. A concept counts as taught only when a lesson's example shows it, or it's declared as prior knowledge. A model solution teaches nothing.
@@ -10,7 +11,7 @@
 3. Each concept has at most one first introduction, and prior knowledge has none.
 4. A proposed course never sets an exercise before all its concepts are taught.
 5. A proposed course has every exercise that was asked for, and no lesson that it could do without.
-6. A workshop never passes because a file couldn't be read or a name was misspelled.
+6. A workshop never passes on a file whose code wasn't read, or because a name was misspelled.
 7. The workshop's code is only read. It's never run or changed.
 
 ## Other rules
@@ -25,4 +26,4 @@
 - A plan may include a lesson that the whole workshop already overloads, but never adds to it. It says so, and still exits with 0.
 - No two lessons may share a name, nor two exercises, nor two concepts, including the built-in ones. A name can't be blank or have control characters.
 - An unknown field in workshop.json is refused, and so is an unknown concept, lesson or exercise, or an unknown kind of node or field in a pattern.
-- A workshop's files have to be inside its folder, even through links. They're plain Python, so notebooks and IPython's `%` commands aren't supported. The first file that can't be read or parsed stops the command.
+- A workshop's files have to be inside its folder, even through links. They're plain Python, so IPython's `%` commands aren't supported. The first file that's a notebook, or can't be read or parsed, stops the command.
