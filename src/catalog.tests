@@ -44,6 +44,14 @@ const samples: List<(Text, Text)> = [
   ("a[i][j] = x", "assignment indexing item-assignment chained-indexing"),
   ("a[a > b]", "comparison indexing boolean-mask"),
   ("a[(a > b) & c]", "bitwise-operator comparison indexing boolean-mask"),
+  ("a[c & (a > b)]", "bitwise-operator comparison indexing boolean-mask"),
+  ("a[~f(b) & ~f(c)]", "bitwise-operator call indexing boolean-mask"),
+  ("a[:, ~b]", "bitwise-operator indexing slicing multi-axis-indexing boolean-mask"),
+  (
+    "a[(b > c) & (b < d), :]",
+    "bitwise-operator comparison indexing slicing multi-axis-indexing boolean-mask",
+  ),
+  ("a[b & c]", "bitwise-operator indexing"),
   ("if a: x\nelif b: y", "if elif"),
   ("if a: x\nelse: y", "if else"),
   ("if a: x\nelse:\n  if b: y", "if else nested-if"),

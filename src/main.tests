@@ -195,6 +195,55 @@ test "a file with any other name has its code read" with scenarios {
   })
 }
 
+// Writes a workshop of one lesson, in which each exercise has a name and its solution's code.
+fn write_lesson(prior: Str, example: Str, exercises: [(Str, Str)]) {
+  write_file("w/example.py", example)
+  for (name, code) in exercises { write_file("w/{name}.py", code) }
+  listed =
+    exercises.map(((name, _)) => `{"name": "NAME", "solution": "NAME.py"}`.replace("NAME", name))
+  write_file(
+    "w/workshop.json",
+    """
+      \{
+        "prior_knowledge": [{prior.words().map(concept => "\"{concept}\"").join(", ")}],
+        "lessons": [\{"name": "only", "examples": ["example.py"], "exercises": [{listed.join(", ")}]}]
+      }
+      """,
+  )
+}
+
+const array_basics = "number comparison bitwise-operator indexing slicing multi-axis-indexing call"
+
+test "an exercise needs boolean-mask for each everyday mask" with scenarios {
+  with_workshop(() => {
+    write_lesson(array_basics, "", [
+      ("rows", "data[(t > 0) & (t < 5), :]"),
+      ("valid", "data[valid & (data > 0)]"),
+      ("gaps", "data[~isnan(a) & ~isnan(b)]"),
+      ("columns", "data[:, ~bad]"),
+      ("names", "data[valid & ready]\ndata[mask, :]"),
+    ])
+    expect run_command("check w") == printed(1, [
+      "rows.py:1: exercise rows needs boolean-mask, which no lesson teaches",
+      "valid.py:1: exercise valid needs boolean-mask, which no lesson teaches",
+      "gaps.py:1: exercise gaps needs boolean-mask, which no lesson teaches",
+      "columns.py:1: exercise columns needs boolean-mask, which no lesson teaches",
+      "4 early uses and 0 overloaded lessons.",
+    ])
+  })
+}
+
+test "a lesson that shows a mask on one axis teaches boolean-mask" with scenarios {
+  with_workshop(() => {
+    write_lesson(array_basics, "data[keep | (t > 5), :]", [("positive", "data[data > 0]")])
+    expect run_command("plan w positive") == printed(0, [
+      "1. lesson only: boolean-mask",
+      "2. exercise positive",
+      "This takes 1 of 1 lesson.",
+    ])
+  })
+}
+
 test "skip shows where concepts go, and what breaks that didn't before" with scenarios {
   with_workshop(() => {
     expect run_command("skip w lists --max-new 2") == printed(1, [
