@@ -118,3 +118,76 @@ test "an added concept can't have a wrong pattern, or a name that's taken" {
     Python.kinds(),
   ) fails InvalidConcept { name: "slicing", .. }
 }
+
+fn has_concept(catalog: Catalog, source: Str, concept: Str) -> Bool {
+  catalog.recognize(Python.parse(source)).any(sighting => sighting.concept == concept)
+}
+
+// An expression to use as an index.
+type Part =
+  | name
+  | compared(Part)
+  | inverted(Part)
+  | joined(Part, Joint, Part)
+  | wrapped(Wrapper, Part)
+
+table Joint | symbol: Str {
+  both      | "&"
+  either    | "|"
+  differ    | "^"
+  plus      | "+"
+}
+
+table Wrapper | template: Str {
+  call        | "f(?)"
+  callback    | "f(lambda x: ?)"
+  default     | "f(lambda x=?: x)"
+  negated     | "(-?)"
+}
+
+fn Part.source(self) -> Text {
+  match self {
+    :name => "a"
+    :compared(part) => "({part.source()} > 0)"
+    :inverted(part) => "(~{part.source()})"
+    :joined(left, joint, right) => "({left.source()} {joint.symbol} {right.source()})"
+    :wrapped(wrapper, part) => wrapper.template.replace("?", part.source())
+  }
+}
+
+// The model: README.md's rule, which looks for the signs in the text and uses no pattern.
+fn Part.is_mask(self) -> Bool {
+  match self {
+    :compared(_) | :inverted(_) => true
+    :joined(_, :both | :either, _) => @source().has('>') or @source().has('~')
+    :name | :joined(_, :differ | :plus, _) | :wrapped(_, _) => false
+  }
+}
+
+fn expect_mask_rule(catalog: Catalog, part: Part) {
+  for place in ["data[?]", "data[?, :]", "data[:, ?]", "data[0, ?, i] = 0"] {
+    source = place.replace("?", part.source())
+    expect (source, has_concept(catalog, source, "boolean-mask")) == (source, part.is_mask())
+  }
+}
+
+test "one rule says what's a mask, in either order and on any axis" (
+  a: Part,
+  joint: Joint,
+  b: Part,
+) {
+  catalog = Catalog.built_in(Python.kinds())
+  for part in [a, :joined(a, joint, b), :joined(b, joint, a)] { expect_mask_rule(catalog, part) }
+}
+
+test "a comparison or a ~ counts however it's wrapped, on either side" {
+  catalog = Catalog.built_in(Python.kinds())
+  sign = each(Part.compared(:name), Part.inverted(:name))
+  for outer in Wrapper.all {
+    for inner in Wrapper.all {
+      part = Part.wrapped(outer, :wrapped(inner, sign))
+      expect_mask_rule(catalog, :joined(part, :both, :name))
+      expect_mask_rule(catalog, :joined(:name, :either, part))
+    }
+  }
+}
