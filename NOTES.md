@@ -13,6 +13,7 @@
 5. A proposed course has every exercise that was asked for, and no lesson that it could do without.
 6. A workshop never passes on a file whose code wasn't read, or because a name was misspelled.
 7. The workshop's code is only read. It's never run or changed.
+8. Whether an index is a mask doesn't depend on the order of its parts, or on which axis it's in.
 
 ## Other rules
 - A lesson's exercises come after all of its examples, so they may use what it introduces.

@@ -75,7 +75,16 @@
   {"name": "nested-if", "about": "an if statement inside another", "patterns": ["If(body contains If)", "If(orelse contains If)"]},
   {"name": "nested-list", "about": "a list of lists", "patterns": ["List(ctx=Load, elts=List)"]},
   {"name": "chained-indexing", "about": "rows[1][2]", "patterns": ["Subscript(value=Subscript)"]},
-  {"name": "boolean-mask", "about": "data[data > 0]", "patterns": ["Subscript(slice=Compare)", "Subscript(slice=BinOp(op=BitAnd|BitOr, left contains Compare))", "Subscript(slice=UnaryOp(op=Invert))", "Indexes(elts=Compare)"]},
+  {"name": "boolean-mask", "about": "data[data > 0]", "patterns": [
+    "Subscript(slice=Compare)",
+    "Subscript(slice=UnaryOp(op=Invert))",
+    "Subscript(slice=BinOp(op=BitAnd|BitOr, left contains anywhere Compare|Invert))",
+    "Subscript(slice=BinOp(op=BitAnd|BitOr, right contains anywhere Compare|Invert))",
+    "Indexes(elts=Compare)",
+    "Indexes(elts=UnaryOp(op=Invert))",
+    "Indexes(elts=BinOp(op=BitAnd|BitOr, left contains anywhere Compare|Invert))",
+    "Indexes(elts=BinOp(op=BitAnd|BitOr, right contains anywhere Compare|Invert))"
+  ]},
   {"name": "filtered-comprehension", "about": "[x for x in items if x > 0]", "patterns": ["comprehension(ifs=_)"]},
   {"name": "nested-comprehension", "about": "a comprehension with two fors, or one that makes another", "patterns": ["_(generators[1]=_)", "_(elt contains comprehension)", "DictComp(value contains comprehension)"]},
   {"name": "nested-function", "about": "a def inside a function", "patterns": ["FunctionDef|AsyncFunctionDef(body contains FunctionDef|AsyncFunctionDef)"]}

@@ -1,7 +1,7 @@
 // Syntax patterns, which are written much as Python's ast.dump prints a tree:
 //
 //     pattern   = ("_" | label {"|" label}) ["(" condition {"," condition} ")"]
-//     condition = ["not"] field ["[" position "]"] ("=" | "contains") pattern
+//     condition = ["not"] field ["[" position "]"] ("=" | "contains" ["anywhere"]) pattern
 import scan
 import ./syntax { Kind, Node, Tree }
 
@@ -12,7 +12,10 @@ pub type Pattern { labels: List<Text>, conditions: List<Condition> }
 // the field holds no such thing.
 type Condition { is_negated: Bool, field: Text, position: Int?, reach: Reach, pattern: Pattern }
 
-type Reach = child | descendant
+type Reach =
+  | child
+  | outside_definitions  // contains
+  | anywhere             // contains anywhere
 
 const word_letters = ascii_set_where(c => c.is_letter() or c.is_digit() or c == '_')
 
@@ -74,9 +77,21 @@ fn parse_condition(edit input: scan.Scanner, labels: [Text], kinds: [Kind]) -> C
     input.expect_token("]")
   }
 
-  reach: Reach = if input.eat_keyword("contains", word_letters) { :descendant } else { :child }
-  if reach is :child { input.expect_token("=") }
+  reach = parse_reach(edit input)
   Condition { is_negated, field, position, reach, pattern: parse_pattern(edit input, kinds) }
+}
+
+fn parse_reach(edit input: scan.Scanner) -> Reach {
+  if input.eat_keyword("contains", word_letters) {
+    return if input.eat_keyword("anywhere", word_letters) {
+      :anywhere
+    } else {
+      :outside_definitions
+    }
+  }
+
+  input.expect_token("=")
+  :child
 }
 
 fn parse_field(edit input: scan.Scanner, labels: [Text], kinds: [Kind]) -> Text {
@@ -133,16 +148,22 @@ fn Condition.search_fields(self, tree: Tree) -> List<Bool> {
       is_found[node.parent] = true
     }
 
-    if @reach is :descendant and not is_definition(tree.nodes[node.parent]) {
-      leads_to_match[node.parent] = true
-    }
+    if @reach.looks_inside(tree.nodes[node.parent]) { leads_to_match[node.parent] = true }
   }
 
   is_found
 }
 
-// `contains` doesn't look inside these. A loop in a function isn't nested in a loop that only
-// defines the function.
+fn Reach.looks_inside(self, node: Node) -> Bool {
+  match self {
+    :child => false
+    :outside_definitions => not is_definition(node)
+    :anywhere => true
+  }
+}
+
+// A plain `contains` doesn't look inside these. A loop in a function isn't nested in a loop that
+// only defines the function.
 fn is_definition(node: Node) -> Bool {
   node.label is "FunctionDef" | "AsyncFunctionDef" | "Lambda" | "ClassDef"
 }

@@ -38,6 +38,13 @@ test "contains looks at any depth, but only in its field and outside definitions
   expect find("FunctionDef(body contains Return)", "def f():\n  if a: return\n") == 1
 }
 
+test "contains anywhere looks inside definitions too, but only in its field" {
+  pattern = "For(body contains anywhere For)"
+  expect find(pattern, "for a in b:\n  for c in d: pass\n") == 1
+  expect find(pattern, "for a in b:\n  def f():\n    for c in d: pass\n") == 1
+  expect find(pattern, "for a in b: pass\nelse:\n  for c in d: pass\n") is none
+}
+
 test "a pattern with a mistake is refused" {
   expect refusal("Subscrpt") == "Python has no kind of node called Subscrpt"
   expect refusal("For|If(iter=_)") == "If has no field called iter"
