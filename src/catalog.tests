@@ -18,6 +18,8 @@ const samples: List<(Text, Text)> = [
   ("x; 'a[1:]'", "string"),
   (`f'{x}'`, "f-string"),
   (`f'{x:.2f}'`, "string f-string format-spec"),
+  ("'%d' % a", "string percent-format"),
+  ("a %= b", "update-assignment integer-division"),
   ("a % b @ c & d", "integer-division matrix-product bitwise-operator"),
   ("a < b", "comparison"),
   ("a < b < c", "comparison chained-comparison"),

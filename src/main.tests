@@ -244,6 +244,39 @@ test "a lesson that shows a mask on one axis teaches boolean-mask" with scenario
   })
 }
 
+test "a lesson that formats text with % doesn't teach division" with scenarios {
+  with_workshop(() => {
+    write_lesson("number string call", "print('%.2f' % mean)", [
+      ("pairs", "print(count // 2)"),
+      ("report", "print('%d rows' % count)"),
+    ])
+    expect run_command("check w") == printed(1, [
+      "pairs.py:1: exercise pairs needs integer-division, which no lesson teaches",
+      "1 early use and 0 overloaded lessons.",
+    ])
+  })
+}
+
+test "a % needs percent-format after text in quotes, and otherwise integer-division"
+    with scenarios {
+  with_workshop(() => {
+    write_lesson("number string call update-assignment", "", [
+      ("report", "print('%d rows' % count)"),
+      ("parity", "print('%d' % (n % 2))"),
+      ("wrap", "angle %= 360"),
+      ("layout", "print(layout % count)"),
+    ])
+    expect run_command("check w") == printed(1, [
+      "report.py:1: exercise report needs percent-format, which no lesson teaches",
+      "parity.py:1: exercise parity needs percent-format, which no lesson teaches",
+      "parity.py:1: exercise parity needs integer-division, which no lesson teaches",
+      "wrap.py:1: exercise wrap needs integer-division, which no lesson teaches",
+      "layout.py:1: exercise layout needs integer-division, which no lesson teaches",
+      "5 early uses and 0 overloaded lessons.",
+    ])
+  })
+}
+
 test "skip shows where concepts go, and what breaks that didn't before" with scenarios {
   with_workshop(() => {
     expect run_command("skip w lists --max-new 2") == printed(1, [
