@@ -193,3 +193,34 @@ test "a comparison or a ~ counts however it's wrapped, on either side" {
     }
   }
 }
+
+// Says whether the source has percent-format, and whether it has integer-division.
+fn formats_and_divides(catalog: Catalog, source: Str) -> (Bool, Bool) {
+  (has_concept(catalog, source, "percent-format"), has_concept(catalog, source, "integer-division"))
+}
+
+test "formatting any text in quotes is percent-format, and never division" {
+  catalog = Catalog.built_in(Python.kinds())
+  prefix = each("", "r", "u", "b", "f", "F", "Rb", "fr")
+  for quoted in ["'%d'", `"{a}%s"`, "'''%d\n'''", "''"] {
+    text = prefix + quoted
+    for source in ["{text} % a", "{text} % (1, 2)", "({text}\n {text}) % a", "f(a, {text} % 2)"] {
+      expect (source, formats_and_divides(catalog, source)) == (source, (true, false))
+    }
+  }
+}
+
+test "every other %, %= and // is division, even beside text" {
+  catalog = Catalog.built_in(Python.kinds())
+  left = each("a", "7", "1.5", "True", "a.b", "a['%d']", "f('%d')", "'%d'.strip()", "('%d' + a)")
+  for operator in ["%", "//"] {
+    for right in ["2", "'%d'", "f'\{a}'"] {
+      division = "{left} {operator} {right}"
+      for source in [division, "f'''\{{division}}'''", "a {operator}= {right}"] {
+        expect (source, formats_and_divides(catalog, source)) == (source, (false, true))
+      }
+
+      expect formats_and_divides(catalog, "'%d' % ({division})") == (true, true)
+    }
+  }
+}
