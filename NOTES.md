@@ -14,6 +14,7 @@
 6. A workshop never passes on a file whose code wasn't read, or because a name was misspelled.
 7. The workshop's code is only read. It's never run or changed.
 8. Whether an index is a mask doesn't depend on the order of its parts, or on which axis it's in.
+9. Showing how to format text never teaches division, where that text is in quotes on the left of the `%`.
 
 ## Other rules
 - A lesson's exercises come after all of its examples, so they may use what it introduces.

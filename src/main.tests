@@ -364,6 +364,8 @@ fn has_row(result: CommandResult, row: Str) -> Bool {
 test "concepts lists the catalog, and where a workshop first teaches each" with scenarios {
   with_workshop(() => {
     expect has_row(run_command("concepts"), "nested-loop a loop inside a loop")
+    names = run_command("concepts").stdout.lines().filter_map(line => line.words().first())
+    expect names.join(" ").contains(" format-spec percent-format ")
 
     edit_manifest(`"lessons"`, `"concepts": [{"name": "p", "patterns": ["'print'"]}], "lessons"`)
     listed = run_command("concepts w")
