@@ -12,6 +12,12 @@ pub data Report { text: Text, has_problems: Bool }
 pub data UnknownName { message: Text }
 
 pub fn check(workshop: Workshop) -> Report {
+  // A workshop passes just if it has no early use, and no lesson over the limit.
+  spec course = workshop.course
+  claim result.has_problems
+    == ((any early: Use { course.is_early(early, course.lessons.size) })
+      or any at in 0..course.lessons.size { pace.load(course, at) > workshop.limit })
+
   early_uses = workshop.course.early_uses()
   overloads = pace.overloads(workshop.course, workshop.limit)
   var text = describe_early_uses(workshop.course, early_uses)
