@@ -11,6 +11,12 @@ pub data Lesson { name: Name, shown: List<Occurrence>, exercises: List<Exercise>
 
 pub data Course { prior: Set<Text>, lessons: List<Lesson> }
 
+pub spec fn Course.exercises(self) -> [Exercise] { @lessons.flat_map(lesson => lesson.exercises) }
+
+pub spec fn Course.has_distinct_lessons(self) -> Bool {
+  @lessons.all_distinct(lesson => lesson.name)
+}
+
 pub spec fn Lesson.shows(self, concept: Text) -> Bool {
   any shown in @shown { shown.concept == concept }
 }

@@ -6,6 +6,8 @@ fn is_printable(text: Str) -> Bool {
 }
 
 pub fn first_repeated(names: [Name]) -> Name? {
+  claim (result is none) == names.all_distinct(name => name)
+
   var seen = Set<Text>()
   for name in names {
     if not seen.add(name) { return name }

@@ -22,8 +22,14 @@ data LessonEntry is Json {
 
 data ExerciseEntry is Json { name: Name, solution: Name }
 
-// No two of its lessons have the same name, and nor do two of its exercises.
-pub data Workshop { catalog: Catalog, course: Course, limit: Limit }
+pub type Workshop {
+  pub readonly catalog: Catalog,
+  pub readonly course: Course,
+  pub readonly limit: Limit,
+}
+  // A name on the command line or in a report can only mean one lesson, or one exercise.
+  claim @course.has_distinct_lessons()
+  claim @course.exercises().all_distinct(exercise => exercise.name)
 
 pub data InvalidWorkshop { message: Text }
 
@@ -42,7 +48,19 @@ pub fn load(folder: Path, limit: Limit?) -> Workshop {
   manifest.check_names(catalog)
   var course = Course { prior: Set(), lessons: [] }
   for concept in manifest.prior_knowledge { course.prior.add(concept) }
-  for entry in manifest.lessons { course.lessons.push(read_lesson(folder, entry, catalog)) }
+  for at, entry in manifest.lessons {
+    invariant course.lessons.size == at
+      and every i in 0..at { course.lessons[i].name == manifest.lessons[i].name }
+    invariant course.exercises().map(exercise => exercise.name)
+      == exercise_names(manifest.lessons[..at])
+
+    course.lessons.push(read_lesson(folder, entry, catalog))
+  }
+
+  prove every i, exercise in course.exercises() {
+    exercise.name == exercise_names(manifest.lessons)[i]
+  }
+
   Workshop { catalog, course, limit: limit else manifest.max_new_concepts }
 }
 
@@ -50,7 +68,16 @@ fn invalid_manifest(reason: Str) -> InvalidWorkshop {
   InvalidWorkshop { message: "{manifest_name}: {reason}" }
 }
 
+spec fn exercise_names(lessons: [LessonEntry]) -> [Name] {
+  lessons.flat_map(lesson => lesson.exercises.map(exercise => exercise.name))
+}
+
 fn Manifest.check_names(self, catalog: Catalog) {
+  claim if succeeds {
+    @lessons.all_distinct(lesson => lesson.name)
+      and exercise_names(@lessons).all_distinct(name => name)
+  }
+
   if @prior_knowledge.first_where(concept => not catalog.has(concept)) is some(concept) {
     fail invalid_manifest("prior_knowledge: the catalog has no concept called {concept}")
   }
@@ -59,13 +86,19 @@ fn Manifest.check_names(self, catalog: Catalog) {
     fail invalid_manifest("two lessons are called {name}")
   }
 
-  exercise_names = @lessons.flat_map(lesson => lesson.exercises.map(exercise => exercise.name))
-  if names.first_repeated(exercise_names) is some(name) {
+  exercises = @lessons.flat_map(lesson => lesson.exercises.map(exercise => exercise.name))
+  if names.first_repeated(exercises) is some(name) {
     fail invalid_manifest("two exercises are called {name}")
   }
 }
 
 fn read_lesson(folder: Path, entry: LessonEntry, catalog: Catalog) -> Lesson {
+  claim if succeeds {
+    result.name == entry.name
+      and result.exercises.map(exercise => exercise.name)
+        == entry.exercises.map(exercise => exercise.name)
+  }
+
   Lesson {
     name: entry.name,
     shown: entry.examples.flat_map(file => read_concepts(folder, file, catalog)),
