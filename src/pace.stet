@@ -72,11 +72,24 @@ pub spec fn overloaded(course: Course, limit: Int, count: Int) -> [Int] {
   range_list(0, count).filter(at => load(course, at) > limit)
 }
 
+// The list has each lesson that introduces more than the limit, and no other.
+pub spec fn lists_overloads(listed: [Overload], course: Course, limit: Int) -> Bool {
+  (every overload in listed {
+    any at in 0..course.lessons.size { overload.describes(course, at) and load(course, at) > limit }
+  })
+    and every at in 0..course.lessons.size {
+      if load(course, at) > limit {
+        any overload in listed { overload.describes(course, at) }
+      }
+    }
+}
+
 // Lists the lessons that introduce more than the limit, once each and in teaching order.
 pub fn overloads(course: Course, limit: Limit) -> List<Overload> {
   spec positions = overloaded(course, limit, course.lessons.size)
   claim result.size == positions.size
   claim every i in 0..result.size { result[i].describes(course, positions[i]) }
+  claim lists_overloads(result, course, limit)
   claim result.is_empty() == every at in 0..course.lessons.size { load(course, at) <= limit }
 
   var overloads = List<Overload>()
@@ -94,10 +107,64 @@ pub fn overloads(course: Course, limit: Limit) -> List<Overload> {
   overloads
 }
 
-// Picks the overloads of a shortened course that weren't there `before`, or have grown.
-pub fn worsened(before: [Overload], after: [Overload]) -> List<Overload> {
-  old_sizes = Map.of(before, overload => (overload.lesson, overload.concepts.size))
-  after.filter(overload => {
-    not (old_sizes.get(overload.lesson) is some(size) and overload.concepts.size <= size)
+// This lesson of a shortened course is over the limit, and introduces more than it does in `whole`.
+pub spec fn is_worsened(whole: Course, short: Course, at: Int, limit: Int) -> Bool {
+  0 <= at < short.lessons.size
+    and load(short, at) > limit
+    and every old_at, lesson in whole.lessons {
+      if lesson.name == short.lessons[at].name { load(short, at) > load(whole, old_at) }
+    }
+}
+
+// The list has each lesson that `is_worsened`, and no other.
+pub spec fn lists_worsened(listed: [Overload], whole: Course, short: Course, limit: Int) -> Bool {
+  (every overload in listed {
+    any at in 0..short.lessons.size {
+      overload.describes(short, at) and is_worsened(whole, short, at, limit)
+    }
   })
+    and every at in 0..short.lessons.size {
+      if is_worsened(whole, short, at, limit) {
+        any overload in listed { overload.describes(short, at) }
+      }
+    }
+}
+
+// Picks the overloads of a shortened course that weren't there `before`, or have grown.
+pub fn worsened(before: [Overload], short: Course, limit: Limit) -> List<Overload> {
+  claim every whole: Course {
+    if whole.has_distinct_lessons() and lists_overloads(before, whole, limit) {
+      lists_worsened(result, whole, short, limit)
+    }
+  }
+
+  old_sizes = Map.of(before, overload => (overload.lesson, overload.concepts.size))
+  after = overloads(short, limit)
+  prove every whole: Course {
+    if whole.has_distinct_lessons() and lists_overloads(before, whole, limit) {
+      every overload in after {
+        every at in 0..short.lessons.size {
+          if overload.describes(short, at) {
+            has_grown(old_sizes, overload) == is_worsened(whole, short, at, limit)
+          }
+        }
+      }
+    }
+  } by {
+    prove every name, size in old_sizes {
+      any old_at, lesson in whole.lessons { lesson.name == name and load(whole, old_at) == size }
+    }
+
+    prove every old_at, lesson in whole.lessons {
+      if load(whole, old_at) > limit { old_sizes.get(lesson.name) == load(whole, old_at) }
+    }
+
+    prove every overload in after { overload.concepts.size > limit }
+  }
+
+  after.filter(overload => has_grown(old_sizes, overload))
+}
+
+fn has_grown(old_sizes: Map<Name, Int>, overload: Overload) -> Bool {
+  not (old_sizes.get(overload.lesson) is some(size) and overload.concepts.size <= size)
 }

@@ -102,7 +102,7 @@ fn necessary_lessons(course: Course, wanted: [Exercise], limit: Limit) -> Course
     var shorter = short
     _ = shorter.lessons.remove(at)
     if untaught_uses(shorter, wanted).is_empty()
-        and pace.worsened(overloads, pace.overloads(shorter, limit)).is_empty() {
+        and pace.worsened(overloads, shorter, limit).is_empty() {
       short = shorter
     }
   }

@@ -15,6 +15,10 @@ pub fn skip(course: Course, skipped: [Text], limit: Limit) -> Damage {
         and not course.is_early(early, course.lessons.size))
   }
 
+  claim if course.has_distinct_lessons() {
+    pace.lists_worsened(result.overloads, course, result.remaining, limit)
+  }
+
   remaining = Course {
     prior: course.prior,
     lessons: course.lessons.filter(lesson => not skipped.has(lesson.name)),
@@ -22,6 +26,6 @@ pub fn skip(course: Course, skipped: [Text], limit: Limit) -> Damage {
 
   early_anyway = Set.of(course.early_uses())
   early_uses = remaining.early_uses().filter(early => not early_anyway.has(early))
-  overloads = pace.worsened(pace.overloads(course, limit), pace.overloads(remaining, limit))
+  overloads = pace.worsened(pace.overloads(course, limit), remaining, limit)
   Damage { remaining, early_uses, overloads }
 }
