@@ -1,5 +1,5 @@
 // Proposes a shorter course for the exercises that are wanted.
-import ./course { Course, Exercise, Use }
+import ./course { Course, Exercise, Lesson, Use }
 import ./pace { Limit }
 
 // The exercise is set once the first `after` lessons are over.
@@ -31,11 +31,19 @@ pub fn propose(course: Course, wanted: [Exercise], limit: Limit) -> Plan {
 
   // A plan can't make up a lesson, or prior knowledge.
   claim if succeeds { is_part_of(result.course, course) }
+  claim if succeeds { keeps_order(result.course, course) }
+
+  // Each exercise is set as soon as it can be.
+  claim if succeeds {
+    every placed in result.placements {
+      placed.after == 0 or not is_ready(result.course, placed.exercise, placed.after - 1)
+    }
+  }
 
   untaught = untaught_uses(course, wanted)
   if not untaught.is_empty() { fail NeverTaught { untaught } }
 
-  short = necessary_lessons(without_revision(course), wanted, limit)
+  short = necessary_lessons(course, wanted, limit)
   introductions = short.introductions()
   var placements = List<Placement>()
   for exercise in wanted {
@@ -52,6 +60,19 @@ pub fn propose(course: Course, wanted: [Exercise], limit: Limit) -> Plan {
 
 pub spec fn is_part_of(short: Course, whole: Course) -> Bool {
   short.prior == whole.prior and every lesson in short.lessons { whole.lessons.has(lesson) }
+}
+
+// Any two lessons of `short` come in the same order in `whole`.
+pub spec fn keeps_order(short: Course, whole: Course) -> Bool {
+  every later in 0..short.lessons.size {
+    every earlier in 0..later {
+      comes_before(whole, short.lessons[earlier], short.lessons[later])
+    }
+  }
+}
+
+pub spec fn comes_before(course: Course, first: Lesson, second: Lesson) -> Bool {
+  any at, lesson in course.lessons { lesson == second and course.lessons[..at].has(first) }
 }
 
 fn untaught_uses(course: Course, wanted: [Exercise]) -> List<Use> {
@@ -73,7 +94,7 @@ fn untaught_uses(course: Course, wanted: [Exercise]) -> List<Use> {
 // Leaves out the lessons that introduce nothing. At most one for each concept remains, which keeps
 // the search short however long the workshop is.
 fn without_revision(course: Course) -> Course {
-  claim is_part_of(result, course)
+  claim is_part_of(result, course) and keeps_order(result, course)
   claim every concept: Text {
     result.has_taught(concept, result.lessons.size)
       == course.has_taught(concept, course.lessons.size)
@@ -81,6 +102,9 @@ fn without_revision(course: Course) -> Course {
 
   var short = Course { prior: course.prior, lessons: [] }
   for at, concepts in pace.new_concepts(course) {
+    invariant keeps_order(short, course)
+    invariant every lesson in short.lessons { course.lessons[..at].has(lesson) }
+
     if not concepts.is_empty() { short.lessons.push(course.lessons[at]) }
   }
 
@@ -93,12 +117,15 @@ fn without_revision(course: Course) -> Course {
 // introduce a concept to a later one that happens to show it. And dropping an earlier lesson can't
 // make a later one unnecessary, so one pass is enough.
 fn necessary_lessons(course: Course, wanted: [Exercise], limit: Limit) -> Course {
-  claim is_part_of(result, course)
+  claim is_part_of(result, course) and keeps_order(result, course)
   claim if prepares_for(course, wanted) { prepares_for(result, wanted) }
 
   overloads = pace.overloads(course, limit)
-  var short = course
-  for at in reverse 0..course.lessons.size {
+  var short = without_revision(course)
+  candidate_count = short.lessons.size
+  for at in reverse 0..candidate_count {
+    invariant is_part_of(short, course) and keeps_order(short, course)
+
     var shorter = short
     _ = shorter.lessons.remove(at)
     if untaught_uses(shorter, wanted).is_empty()
