@@ -17,6 +17,14 @@ pub spec fn Course.has_distinct_lessons(self) -> Bool {
   @lessons.all_distinct(lesson => lesson.name)
 }
 
+pub spec fn Course.without(self, at: Int) -> Course {
+  if 0 <= at < @lessons.size {
+    Course { prior: @prior, lessons: @lessons.without(at) }
+  } else {
+    self
+  }
+}
+
 pub spec fn Lesson.shows(self, concept: Text) -> Bool {
   any shown in @shown { shown.concept == concept }
 }

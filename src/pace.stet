@@ -29,6 +29,17 @@ proof fn size_is_load(concepts: Set<Text>, course: Course, at: Int) {
   prove listed.has_all(introduced(course, at)) and introduced(course, at).has_all(listed)
 }
 
+// A lesson's load can't fall if it still introduces all that it did.
+pub proof fn load_grows(a: Course, a_at: Int, b: Course, b_at: Int) {
+  require every concept: Text {
+    if a.introduces(a_at, concept) { b.introduces(b_at, concept) }
+  }
+
+  claim load(a, a_at) <= load(b, b_at)
+
+  prove introduced(b, b_at).has_all(introduced(a, a_at))
+}
+
 // Gives the concepts that each lesson is the first to show.
 pub fn new_concepts(course: Course) -> List<Set<Text>> {
   claim result.size == course.lessons.size
@@ -135,6 +146,8 @@ pub fn worsened(before: [Overload], short: Course, limit: Limit) -> List<Overloa
   claim every whole: Course {
     if whole.has_distinct_lessons() and lists_overloads(before, whole, limit) {
       lists_worsened(result, whole, short, limit)
+        and result.is_empty()
+          == every at in 0..short.lessons.size { not is_worsened(whole, short, at, limit) }
     }
   }
 

@@ -1,6 +1,8 @@
 // Proposes a shorter course for the exercises that are wanted.
+part proofs/planning
+
 import ./course { Course, Exercise, Lesson, Use }
-import ./pace { Limit }
+import ./pace { Limit, Overload }
 
 // The exercise is set once the first `after` lessons are over.
 pub data Placement { exercise: Exercise, after: Size }
@@ -20,6 +22,19 @@ pub spec fn prepares_for(course: Course, wanted: [Exercise]) -> Bool {
   every exercise in wanted { is_ready(course, exercise, course.lessons.size) }
 }
 
+// It teaches all that's wanted, and adds to no lesson's overload.
+pub spec fn is_workable(whole: Course, short: Course, wanted: [Exercise], limit: Int) -> Bool {
+  prepares_for(short, wanted)
+    and every at in 0..short.lessons.size { not pace.is_worsened(whole, short, at, limit) }
+}
+
+// **It has no lesson to spare:** it's workable, and wouldn't be without any one of its lessons.
+pub spec fn is_minimal(whole: Course, short: Course, wanted: [Exercise], limit: Int) -> Bool {
+  is_workable(whole, short, wanted, limit) and every at in 0..short.lessons.size {
+    not is_workable(whole, short.without(at), wanted, limit)
+  }
+}
+
 pub data NeverTaught { untaught: List<Use> }
 
 pub fn propose(course: Course, wanted: [Exercise], limit: Limit) -> Plan {
@@ -32,6 +47,11 @@ pub fn propose(course: Course, wanted: [Exercise], limit: Limit) -> Plan {
   // A plan can't make up a lesson, or prior knowledge.
   claim if succeeds { is_part_of(result.course, course) }
   claim if succeeds { keeps_order(result.course, course) }
+
+  // Every workshop that's loaded has distinct lessons.
+  claim if succeeds and course.has_distinct_lessons() {
+    is_minimal(course, result.course, wanted, limit)
+  }
 
   // Each exercise is set as soon as it can be.
   claim if succeeds {
@@ -100,12 +120,23 @@ fn without_revision(course: Course) -> Course {
       == course.has_taught(concept, course.lessons.size)
   }
 
+  claim every at in 0..result.lessons.size { keeps_load(course, result, at) }
+
   var short = Course { prior: course.prior, lessons: [] }
   for at, concepts in pace.new_concepts(course) {
     invariant keeps_order(short, course)
     invariant every lesson in short.lessons { course.lessons[..at].has(lesson) }
+    invariant every concept: Text {
+      short.has_taught(concept, short.lessons.size) == course.has_taught(concept, at)
+    }
 
-    if not concepts.is_empty() { short.lessons.push(course.lessons[at]) }
+    invariant every kept in 0..short.lessons.size { keeps_load(course, short, kept) }
+
+    if not concepts.is_empty() {
+      spec before = short
+      short.lessons.push(course.lessons[at])
+      proof adding_keeps_loads(course, at, before, short)
+    }
   }
 
   short
@@ -119,20 +150,43 @@ fn without_revision(course: Course) -> Course {
 fn necessary_lessons(course: Course, wanted: [Exercise], limit: Limit) -> Course {
   claim is_part_of(result, course) and keeps_order(result, course)
   claim if prepares_for(course, wanted) { prepares_for(result, wanted) }
+  claim if prepares_for(course, wanted) and course.has_distinct_lessons() {
+    is_minimal(course, result, wanted, limit)
+  }
 
   overloads = pace.overloads(course, limit)
   var short = without_revision(course)
   candidate_count = short.lessons.size
   for at in reverse 0..candidate_count {
     invariant is_part_of(short, course) and keeps_order(short, course)
+    invariant at <= short.lessons.size
+    invariant if prepares_for(course, wanted) { prepares_for(short, wanted) }
+    invariant if prepares_for(course, wanted) and course.has_distinct_lessons() {
+      is_workable(course, short, wanted, limit) and every later in at..short.lessons.size {
+        not is_workable(course, short.without(later), wanted, limit)
+      }
+    }
 
     var shorter = short
     _ = shorter.lessons.remove(at)
-    if untaught_uses(shorter, wanted).is_empty()
-        and pace.worsened(overloads, shorter, limit).is_empty() {
+    prove identical(shorter, short.without(at))
+    if works(shorter, wanted, overloads, limit) {
+      proof later_lessons_stay_necessary(course, short, at, wanted, limit)
       short = shorter
     }
   }
 
   short
+}
+
+// `overloads` are those of the whole workshop.
+fn works(short: Course, wanted: [Exercise], overloads: [Overload], limit: Limit) -> Bool {
+  claim if result { prepares_for(short, wanted) }
+  claim every whole: Course {
+    if whole.has_distinct_lessons() and pace.lists_overloads(overloads, whole, limit) {
+      result == is_workable(whole, short, wanted, limit)
+    }
+  }
+
+  untaught_uses(short, wanted).is_empty() and pace.worsened(overloads, short, limit).is_empty()
 }
