@@ -27,6 +27,15 @@ pub fn check(workshop: Workshop) -> Report {
 }
 
 pub fn skip(workshop: Workshop, skipped: [Text]) -> Report {
+  claim succeeds == every name in skipped {
+    any lesson in workshop.course.lessons { lesson.name == name }
+  }
+
+  claim if succeeds {
+    damage = skipping.skip(workshop.course, skipped, workshop.limit)
+    result.has_problems == (damage.early_uses.size > 0 or damage.overloads.size > 0)
+  }
+
   for name in skipped {
     if not workshop.course.lessons.any(lesson => lesson.name == name) {
       fail UnknownName { message: "the workshop has no lesson called {name}" }
@@ -60,6 +69,12 @@ fn describe_moved_concepts(whole: Course, remaining: Course) -> Text {
 }
 
 pub fn plan(workshop: Workshop, exercise_names: [Text]) -> Report {
+  claim succeeds == has_exercises(workshop.course, exercise_names)
+  claim if succeeds {
+    result.has_problems
+      == not planning.prepares_for(workshop.course, named(workshop.course, exercise_names))
+  }
+
   wanted = find_exercises(workshop.course, exercise_names)
   proposed = planning.propose(workshop.course, wanted, workshop.limit) catch e {
     text = describe_early_uses(workshop.course, e.untaught)
@@ -74,8 +89,21 @@ pub fn plan(workshop: Workshop, exercise_names: [Text]) -> Report {
   Report { text, has_problems: false }
 }
 
-// Returns them in the workshop's order, once each.
+pub spec fn has_exercises(course: Course, names: [Text]) -> Bool {
+  every name in names {
+    any exercise in course.exercises() { exercise.name == name }
+  }
+}
+
+// The exercises with these names, in the workshop's order, however often each is named.
+pub spec fn named(course: Course, names: [Text]) -> [Exercise] {
+  course.exercises().filter(exercise => names.has(exercise.name))
+}
+
 fn find_exercises(course: Course, names: [Text]) -> List<Exercise> {
+  claim succeeds == has_exercises(course, names)
+  claim if succeeds { result == named(course, names) }
+
   exercises = course.lessons.flat_map(lesson => lesson.exercises)
   known = Set.of(exercises.map(exercise => Text(exercise.name)))
   if names.first_where(name => not known.has(name)) is some(name) {
