@@ -3,8 +3,9 @@ import unicode
 import ./catalog { Catalog }
 import ./course { Course, Exercise, Use }
 import ./pace { Limit, Overload }
-import ./planning { Plan }
+import ./planning
 import ./skipping
+import ./steps { Step }
 import ./workshop { Workshop }
 
 pub data Report { text: Text, has_problems: Bool }
@@ -81,8 +82,7 @@ pub fn plan(workshop: Workshop, exercise_names: [Text]) -> Report {
     return Report { text: "{text}No course can be made from these lessons.\n", has_problems: true }
   }
 
-  var text = ""
-  for at, step in describe_steps(proposed) { text.add("{at + 1}. {step}\n") }
+  var text = describe_steps(steps.in_order(proposed))
   text.add(describe_overloads(pace.overloads(proposed.course, workshop.limit), workshop.limit))
   all_lessons = workshop.course.lessons.size.with_noun("lesson", "lessons")
   text.add("This takes {proposed.course.lessons.size} of {all_lessons}.\n")
@@ -114,19 +114,29 @@ fn find_exercises(course: Course, names: [Text]) -> List<Exercise> {
   exercises.filter(exercise => wanted.has(exercise.name))
 }
 
-fn describe_steps(plan: Plan) -> List<Text> {
-  var steps = exercises_after(plan, 0)
-  for at, concepts in pace.new_concepts(plan.course) {
-    steps.push("lesson {plan.course.lessons[at].name}: {concepts.keys().join(", ")}")
-    steps.append(exercises_after(plan, at + 1))
-  }
-
-  steps
+// Each step has a line of its own, and they're numbered from 1.
+spec fn listing(in_order: [Step]) -> [u8] {
+  range_list(0, in_order.size).flat_map(at => "{at + 1}. {describe_step(in_order[at])}\n".bytes)
 }
 
-fn exercises_after(plan: Plan, lesson_count: Int) -> List<Text> {
-  placements = plan.placements.filter(placed => placed.after == lesson_count)
-  placements.map(placed => "exercise {placed.exercise.name}")
+fn describe_steps(in_order: [Step]) -> Text {
+  claim result == listing(in_order)
+
+  var text = ""
+  for at, step in in_order { text.add("{at + 1}. {describe_step(step)}\n") }
+  text
+}
+
+fn describe_step(step: Step) -> Text {
+  claim match step {
+    :lesson(lesson, _) => result.starts_with("lesson {lesson.name}: ")
+    :exercise(exercise) => result == "exercise {exercise.name}"
+  }
+
+  match step {
+    :lesson(lesson, introduced) => "lesson {lesson.name}: {introduced.keys().join(", ")}"
+    :exercise(exercise) => "exercise {exercise.name}"
+  }
 }
 
 pub fn built_in_concepts(catalog: Catalog) -> Report {
