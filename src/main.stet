@@ -41,6 +41,13 @@ fn run(options: Options) -> Report {
 fn give_up(message: Str) -> u8 { io.report(2, "taught: {system.unquoted_line(message)}") }
 
 fn main() -> u8 {
+  // Unless it gives up, it prints the whole report and nothing else, and exits with its verdict.
+  claim if run called and result != 2 {
+    any run(_) returned report {
+      io.printed() == report.text and result == if report.has_problems { 1 } else { 0 }
+    }
+  }
+
   options = cli.read<Options>("taught") catch e { return cli.report(e) }
   report = run(options) catch e {
     return match e {

@@ -76,17 +76,59 @@ pub fn plan(workshop: Workshop, exercise_names: [Text]) -> Report {
       == not planning.prepares_for(workshop.course, named(workshop.course, exercise_names))
   }
 
+  // The report opens with the numbered steps of a course for these exercises.
+  claim if succeeds and not result.has_problems {
+    any listed: List<Step> {
+      result.text.starts_with(listing(listed)) and is_course_for(listed, workshop, exercise_names)
+    }
+  }
+
   wanted = find_exercises(workshop.course, exercise_names)
   proposed = planning.propose(workshop.course, wanted, workshop.limit) catch e {
     text = describe_early_uses(workshop.course, e.untaught)
     return Report { text: "{text}No course can be made from these lessons.\n", has_problems: true }
   }
 
-  var text = describe_steps(steps.in_order(proposed))
+  in_order = steps.in_order(proposed)
+  proof named_once(workshop.course, exercise_names)
+  prove proposed.placements.map(placed => placed.exercise) == wanted
+  prove every exercise: Exercise {
+    steps.times_set(in_order, exercise) == wanted.count_of(exercise)
+  }
+
+  prove steps.can_be_followed(workshop.course.prior, in_order)
+  prove is_course_for(in_order, workshop, exercise_names)
+
+  var text = describe_steps(in_order)
   text.add(describe_overloads(pace.overloads(proposed.course, workshop.limit), workshop.limit))
   all_lessons = workshop.course.lessons.size.with_noun("lesson", "lessons")
   text.add("This takes {proposed.course.lessons.size} of {all_lessons}.\n")
   Report { text, has_problems: false }
+}
+
+// **All that's promised of a printed course,** in terms of the workshop and the command line alone.
+pub spec fn is_course_for(listed: [Step], workshop: Workshop, names: [Text]) -> Bool {
+  whole = workshop.course
+  steps.can_be_followed(whole.prior, listed)
+    and (every exercise: Exercise {
+      steps.times_set(listed, exercise)
+        == Int(whole.exercises().has(exercise) and names.has(exercise.name))
+    })
+    and any short: Course {
+      short.lessons == steps.lessons_in(listed)
+        and planning.is_part_of(short, whole)
+        and planning.keeps_order(short, whole)
+        and planning.is_minimal(whole, short, named(whole, names), workshop.limit)
+    }
+}
+
+proof fn named_once(course: Course, names: [Text]) {
+  require course.exercises().all_distinct(exercise => exercise.name)
+
+  claim every exercise: Exercise {
+    named(course, names).count_of(exercise)
+      == Int(course.exercises().has(exercise) and names.has(exercise.name))
+  }
 }
 
 pub spec fn has_exercises(course: Course, names: [Text]) -> Bool {
