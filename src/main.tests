@@ -1,5 +1,8 @@
 // These tests run the real main and the real Python, on a simulated disk.
+import random
+import shlex
 import server/scenarios { CommandResult, run_command, write_file }
+import ./printouts { Draft, Printout }
 
 const manifest = """
   \{
@@ -374,4 +377,37 @@ test "concepts lists the catalog, and where a workshop first teaches each" with 
     expect has_row(listed, "nested-loop not taught a loop inside a loop")
     expect has_row(listed, "p lesson loops")
   })
+}
+
+fn with_draft(draft: Draft, scene: fn()) {
+  scenarios.run(main, autostart: false, () => {
+    for file, text in draft.files { write_file("w/{file}", text) }
+    scene()
+  })
+}
+
+fn expect_printout(result: CommandResult, model: Printout) {
+  expect result == printed(model.exit_code, model.lines.map(line => line[..]))
+}
+
+test "check and skip print what the model does" (seed: u64) with scenarios {
+  var rng = random.new(seed)
+  draft = printouts.draw(edit rng)
+  names = printouts.draw_names(edit rng, draft.course.lessons.size)
+  with_draft(draft, () => {
+    expect_printout(run_command("check w"), draft.check())
+    expect_printout(run_command("skip w {shlex.join(names)}"), draft.skip(names))
+  })
+}
+
+test "plan prints what the model does" (seed: u64) with scenarios {
+  var rng = random.new(seed)
+  draft = printouts.draw(edit rng)
+  with_draft(
+    draft,
+    () => for _ in 0..3 {
+      names = printouts.draw_names(edit rng, draft.exercises().size)
+      expect_printout(run_command("plan w {shlex.join(names)}"), draft.plan(names))
+    },
+  )
 }
