@@ -411,3 +411,49 @@ test "plan prints what the model does" (seed: u64) with scenarios {
     },
   )
 }
+
+test "no command passes if any one file can't be parsed, even one that it doesn't need" (seed: u64)
+    with scenarios {
+  var rng = random.new(seed)
+  draft = printouts.draw(edit rng)
+  file = rng.choice(draft.files.keys().filter(name => name.ends_with(".py")))
+    else panic("there's always an exercise")
+  lesson_names = draft.course.lessons.map(lesson => Text(lesson.name))
+  every_lesson = shlex.join(lesson_names)
+  wanted = shlex.join(printouts.draw_names(edit rng, draft.exercises().size))
+  with_draft(draft, () => {
+    write_file("w/{file}", "a\nfor\n")
+    for command in ["check w", "skip w {every_lesson}", "plan w {wanted}", "concepts w"] {
+      expect run_command(command) == refused("{file}:2: invalid syntax")
+    }
+  })
+}
+
+test "a name that's nearly right is refused, wherever it comes" with scenarios {
+  with_workshop(() => {
+    for near in ["LAST", "las", "last2", "last ", " last", "last.py", "last,tail", "l*", "loops"] {
+      for names in [[near, "tail"], ["tail", near]] {
+        expect run_command("plan w {shlex.join(names)}")
+          == refused("the workshop has no exercise called {near}")
+      }
+    }
+
+    for near in ["Loops", "loop", "loops ", "loops.py", "loops,lists", "l*", "1", "last"] {
+      for names in [[near, "lists"], ["lists", near]] {
+        expect run_command("skip w {shlex.join(names)}")
+          == refused("the workshop has no lesson called {near}")
+      }
+    }
+  })
+}
+
+test "a name that looks like an option can follow --" with scenarios {
+  with_workshop(() => {
+    edit_manifest(`"last"`, `"--max-new"`)
+    expect run_command("plan w -- --max-new") == printed(0, [
+      "1. lesson loops: list, for-loop, call",
+      "2. exercise --max-new",
+      "This takes 1 of 3 lessons.",
+    ])
+  })
+}

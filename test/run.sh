@@ -29,6 +29,12 @@ echo 'x[1:]' > w/b.py
 expect_exit 1 check w
 grep -qxF 'b.py:1: exercise b needs slicing, which no lesson teaches' out
 
+# A report that couldn't be written isn't taken for a verdict.
+code=0
+"$PROGRAM" check w > /dev/full 2> err || code=$?
+test "$code" = 2
+grep -qF 'taught: the output is incomplete' err
+
 # A link can't lead out of the workshop's folder.
 mv w/b.py outside.py
 ln -s ../outside.py w/b.py
