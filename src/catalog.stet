@@ -49,11 +49,50 @@ pub fn Catalog.definitions(self) -> List<Definition> { @entries.map(entry => ent
 
 pub fn Catalog.has(self, name: Str) -> Bool { @entries.any(entry => entry.definition.name == name) }
 
+// One of the concept's patterns matches a node on this line.
+pub spec fn Catalog.finds(self, concept: Text, tree: Tree, line: Int) -> Bool {
+  any entry in @entries {
+    entry.definition.name == concept and entry.matches_on(tree, line)
+  }
+}
+
+spec fn Entry.matches_on(self, tree: Tree, line: Int) -> Bool {
+  any pattern in @patterns { pattern.matches_on(tree, line) }
+}
+
+fn Entry.first_line(self, tree: Tree) -> Size? {
+  claim if result is some(line) { @matches_on(tree, line) }
+  claim every line: Size {
+    if @matches_on(tree, line) { result is some(first) and first <= line }
+  }
+
+  @patterns.filter_map(pattern => pattern.first_line(tree)).min()
+}
+
 // Lists each concept that the tree has, once, in order of the lines where they first appear.
 pub fn Catalog.recognize(self, tree: Tree) -> List<Sighting> {
+  claim every sighting in result { @finds(sighting.concept, tree, sighting.line) }
+  claim every concept: Text {
+    every line: Size {
+      if @finds(concept, tree, line) {
+        any sighting in result { sighting.concept == concept and sighting.line <= line }
+      }
+    }
+  }
+
   var sightings = List<Sighting>()
-  for entry in @entries {
-    line = entry.patterns.filter_map(pattern => pattern.first_line(tree)).min() else continue
+  for done, entry in @entries {
+    invariant every at in 0..done {
+      every line: Size {
+        if @entries[at].matches_on(tree, line) {
+          any sighting in sightings {
+            sighting.concept == @entries[at].definition.name and sighting.line <= line
+          }
+        }
+      }
+    }
+
+    line = entry.first_line(tree) else continue
     sightings.push(Sighting { concept: entry.definition.name, line })
   }
 

@@ -111,8 +111,55 @@ fn parse_field(edit input: scan.Scanner, labels: [Text], kinds: [Kind]) -> Text 
   field
 }
 
+// **What a pattern means,** one node at a time.
+pub spec fn Pattern.matches(self, tree: Tree, at: Int) -> Bool {
+  decreases (tree.nodes.size - at, 1)
+
+  0 <= at < tree.nodes.size
+    and (@labels.size == 0 or @labels.has(tree.nodes[at].label))
+    and every condition in @conditions { condition.is_found(tree, at) != condition.is_negated }
+}
+
+spec fn Condition.is_found(self, tree: Tree, at: Int) -> Bool {
+  decreases (tree.nodes.size - at, 0)
+
+  at >= 0 and any child in at + 1..tree.nodes.size {
+    tree.nodes[child].parent == at and @is_about(tree.nodes[child]) and @reaches_match(tree, child)
+  }
+}
+
+spec fn Condition.is_about(self, node: Node) -> Bool {
+  node.field == @field and (@position is none or @position == node.position)
+}
+
+spec fn Condition.reaches_match(self, tree: Tree, at: Int) -> Bool {
+  decreases (tree.nodes.size - at, 2)
+
+  if not 0 <= at < tree.nodes.size { return false }
+  goes_deeper = match @reach {
+    :child => false
+    :outside_definitions =>
+      tree.nodes[at].label is not "FunctionDef" | "AsyncFunctionDef" | "Lambda" | "ClassDef"
+    :anywhere => true
+  }
+
+  @pattern.matches(tree, at)
+    or (goes_deeper and any child in at + 1..tree.nodes.size {
+      tree.nodes[child].parent == at and @reaches_match(tree, child)
+    })
+}
+
+pub spec fn Pattern.matches_on(self, tree: Tree, line: Int) -> Bool {
+  any at, node in tree.nodes { node.line == line and @matches(tree, at) }
+}
+
 // Returns the first line on which a node matches.
 pub fn Pattern.first_line(self, tree: Tree) -> Size? {
+  claim if result is some(line) { @matches_on(tree, line) }
+  claim every line: Size {
+    if @matches_on(tree, line) { result is some(first) and first <= line }
+  }
+
   var first: Size? = none
   for at, matches in @match_nodes(tree) {
     line = tree.nodes[at].line
@@ -125,10 +172,21 @@ pub fn Pattern.first_line(self, tree: Tree) -> Size? {
 // Says for each node whether it matches. Working on all of them at once keeps the time in
 // proportion to the tree's size, however `contains` is nested.
 fn Pattern.match_nodes(self, tree: Tree) -> List<Bool> {
+  claim result.size == tree.nodes.size
+  claim every at in 0..result.size { result[at] == @matches(tree, at) }
+
   var matches = tree.nodes.map(node => @labels.is_empty() or @labels.has(node.label))
-  for condition in @conditions {
+  for done, condition in @conditions {
+    invariant matches.size == tree.nodes.size
+    invariant every at in 0..matches.size { matches[at] == @meets_first(done, tree, at) }
+
     if not matches.has(true) { break }
     for at, is_found in condition.search_fields(tree) {
+      invariant matches.size == tree.nodes.size
+      invariant every other in 0..matches.size {
+        matches[other] == @meets_first(if other < at { done + 1 } else { done }, tree, other)
+      }
+
       if is_found == condition.is_negated { matches[at] = false }
     }
   }
@@ -136,12 +194,42 @@ fn Pattern.match_nodes(self, tree: Tree) -> List<Bool> {
   matches
 }
 
+// The node has one of the labels, and meets the first `count` conditions.
+spec fn Pattern.meets_first(self, count: Int, tree: Tree, at: Int) -> Bool {
+  0 <= at < tree.nodes.size
+    and (@labels.size == 0 or @labels.has(tree.nodes[at].label))
+    and every i, condition in @conditions {
+      if i < count { condition.is_found(tree, at) != condition.is_negated }
+    }
+}
+
 // Says for each node whether the condition's field holds a match.
 fn Condition.search_fields(self, tree: Tree) -> List<Bool> {
+  claim result.size == tree.nodes.size
+  claim every at in 0..result.size { result[at] == @is_found(tree, at) }
+
   var leads_to_match = @pattern.match_nodes(tree), is_found = List.filled(tree.nodes.size, false)
 
   // Going backward reaches each node after everything below it.
   for at in reverse 1..tree.nodes.size {
+    invariant leads_to_match.size == tree.nodes.size and is_found.size == tree.nodes.size
+    invariant every above, node in tree.nodes {
+      leads_to_match[above]
+        == (@pattern.matches(tree, above)
+          or (@reach.looks_inside(node) and any child in max(at, 1)..tree.nodes.size {
+            tree.nodes[child].parent == above and @reaches_match(tree, child)
+          }))
+    }
+
+    invariant every above in 0..tree.nodes.size {
+      is_found[above] == any child in max(at, 1)..tree.nodes.size {
+        tree.nodes[child].parent == above
+          and @is_about(tree.nodes[child])
+          and @reaches_match(tree, child)
+      }
+    }
+
+    prove leads_to_match[at] == @reaches_match(tree, at)
     if not leads_to_match[at] { continue }
     node = tree.nodes[at]
     if node.field == @field and node.position == (@position else node.position) {
