@@ -1,3 +1,4 @@
+import random { Rng }
 import ./syntax { Python }
 
 fn find(pattern: Str, source: Str) -> Size? {
@@ -55,3 +56,48 @@ test "a pattern with a mistake is refused" {
 }
 
 test "any text gives a pattern or a failure" (text: Text) { _ = refusal(text) }
+
+// `If` begins `IfExp`, and the names look like a pattern's own words and signs.
+const labels_with_body: List<Text> = ["If", "IfExp", "For", "While"]
+const other_labels: List<Text> = ["Name", "None", "int", "'not'", "'_'", "'a|b'", "'f(x), y'", "''"]
+
+fn draw_pattern(edit rng: Rng, depth: Int) -> Pattern {
+  count = if depth == 0 { 0 } else { rng.below(4) }
+  choices = if count == 0 { labels_with_body + other_labels } else { labels_with_body }
+  Pattern {
+    labels: rng.sample(choices, rng.below(4)),
+    conditions: List.filled_by(count, _ => Condition {
+      is_negated: rng.chance(0.5),
+      field: if rng.chance(0.5) { "body" } else { "orelse" },
+      position: if rng.chance(0.5) { rng.below(12) } else { none },
+      reach: Reach.all[rng.below(Reach.all.size)],
+      pattern: draw_pattern(edit rng, depth - 1),
+    }),
+  }
+}
+
+// Writes it as README.md's table does, with `gap` around each sign.
+fn Pattern.written(self, gap: Str) -> Text {
+  labels: Text = if @labels.is_empty() { "_" } else { @labels.join("{gap}|{gap}") }
+  if @conditions.is_empty() { return labels }
+  conditions = @conditions.map(condition => {
+    negation = if condition.is_negated { "not " } else { "" }
+    position = condition.position.map(at => "[{at}]") else ""
+    reach: Text = match condition.reach {
+      :child => "{gap}={gap}"
+      :outside_definitions => " contains "
+      :anywhere => " contains anywhere "
+    }
+
+    "{negation}{condition.field}{position}{reach}{condition.pattern.written(gap)}"
+  })
+
+  "{labels}{gap}({gap}{conditions.join("{gap},{gap}")}{gap})"
+}
+
+test "a pattern is read as it was written, however it's spaced" (seed: u64) {
+  var rng = random.new(seed)
+  pattern = draw_pattern(edit rng, 3)
+  kinds = Python.kinds()
+  for gap in ["", " ", "\n  "] { expect parse(pattern.written(gap), kinds) == pattern }
+}
