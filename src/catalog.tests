@@ -1,3 +1,6 @@
+import random
+import ./forms { Form }
+import ./programs { Code, Program }
 import ./syntax { Python }
 
 // Each sample has exactly the concepts beside it, so it also shows what isn't mistaken for another.
@@ -59,6 +62,8 @@ const samples: List<(Text, Text)> = [
   ("if a: x\nelse:\n  if b: y", "if else nested-if"),
   ("a if b else c", "conditional-expression"),
   ("match a:\n  case b: pass", "match pass"),
+  ("match a:\n  case None: x", "match none"),
+  ("match a:\n  case True: x", "match boolean"),
   ("for a in b: x\nwhile c: break\nelse: y", "for-loop while-loop loop-control loop-else"),
   ("for a in b:\n  while c: x", "for-loop while-loop nested-loop"),
   ("while a:\n  if b: x", "if while-loop if-in-loop"),
@@ -222,5 +227,50 @@ test "every other %, %= and // is division, even beside text" {
 
       expect formats_and_divides(catalog, "'%d' % ({division})") == (true, true)
     }
+  }
+}
+
+fn expect_models_concepts(catalog: Catalog, code: Code) {
+  program = Program(code)
+  found = catalog.recognize(Python.parse(program.source)).map(seen => "{seen.concept}:{seen.line}")
+  expected = program.first_lines.map((concept, line) => "{concept}:{line}")
+  expect "{program.source} has {found.sorted()}" == "{program.source} has {expected.sorted()}"
+}
+
+test "each form has the model's concepts, in each hole of each other form" {
+  catalog = Catalog.built_in(Python.kinds())
+  outer = each(Form.all)
+  expect_models_concepts(catalog, programs.simplest(outer))
+  for at, hole in outer.holes() {
+    for inner in programs.forms_for(hole) {
+      expect_models_concepts(catalog, programs.placed_in(outer, at, programs.simplest(inner)))
+    }
+  }
+}
+
+test "one statement is nested in another as the model says, whatever stands between them" {
+  catalog = Catalog.built_in(Python.kinds())
+  middle = each(programs.forms_for(:block))
+  for (outer, outer_at, inner) in [
+    (Form.for_else, 0, Form.while_loop),
+    (Form.for_else, 1, Form.while_loop),
+    (Form.while_else, 0, Form.if_only),
+    (Form.if_else, 0, Form.if_only),
+    (Form.if_else, 1, Form.if_only),
+    (Form.function, 0, Form.function),
+  ] {
+    for at, hole in middle.holes() {
+      if not forms.fits(hole, inner.sort) { continue }
+      between = programs.placed_in(middle, at, programs.simplest(inner))
+      expect_models_concepts(catalog, programs.placed_in(outer, outer_at, between))
+    }
+  }
+}
+
+test "a drawn program has the model's concepts, at the model's lines" (seed: u64) {
+  catalog = Catalog.built_in(Python.kinds())
+  var rng = random.new(seed)
+  for depth in 2..=6 {
+    expect_models_concepts(catalog, programs.draw(edit rng, :statement, depth))
   }
 }

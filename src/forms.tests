@@ -1,0 +1,113 @@
+// The pieces that drawn Python programs are made of. They're written from Python's grammar and
+// from what `taught concepts` says of each concept, and not from the catalog's patterns.
+
+pub type Sort = statement | conditional | definition | expression | target | case_pattern
+
+// In a template, $ and one of these letters is a hole for another form.
+pub table Hole | letter: Char | filler: Form {
+  statement    | 's'          | :bare_name
+  block        | 'b'          | :bare_name
+  conditional  | 'c'          | :if_only
+  definition   | 'd'          | :function
+  expression   | 'e'          | :variable
+  target       | 't'          | :target_name
+  case_pattern | 'p'          | :case_name
+}
+
+pub table fits(hole: Hole, sort: Sort) -> Bool {
+  :statement or :block | :statement or :conditional or :definition => true
+  :conditional         | :conditional                              => true
+  :definition          | :definition                               => true
+  :expression          | :expression                               => true
+  :target              | :target                                   => true
+  :case_pattern        | :case_pattern                             => true
+  _                    | _                                         => false
+}
+
+// A form has these concepts whatever fills its holes. programs.tests has the combinations.
+pub table Form     | sort: Sort    | template: Str                        | concepts: Str {
+  bare_name        | :statement    | "a"                                  | ""
+  evaluated        | :statement    | "a; $e"                              | ""
+  sequence         | :statement    | "$s\n$s"                             | ""
+  commented        | :statement    | "# for a in b[1:]:\n\n$s"            | ""
+  assign           | :statement    | "$t = $e"                            | "assignment"
+  assign_twice     | :statement    | "$t = $t = a"                        | "assignment"
+  assign_hinted    | :statement    | "a: list[int] = $e"                  | "assignment type-hint"
+  hint             | :statement    | "a: int | None"                      | "type-hint"
+  update_add       | :statement    | "a += $e"                            | "update-assignment arithmetic"
+  update_modulo    | :statement    | "a %= $e"                            | "update-assignment integer-division"
+  update_or        | :statement    | "a |= $e"                            | "update-assignment bitwise-operator"
+  delete           | :statement    | "del a, (b, c), [d]"                 | "del"
+  do_nothing       | :statement    | "pass"                               | "pass"
+  leave_loop       | :statement    | "break"                              | "loop-control"
+  skip_round       | :statement    | "continue"                           | "loop-control"
+  return_only      | :statement    | "return"                             | "return"
+  return_value     | :statement    | "return $e"                          | "return"
+  import_module    | :statement    | "import a.b as c"                    | "import"
+  import_name      | :statement    | "from .a import *"                   | "from-import"
+  global_name      | :statement    | "global a"                           | "global"
+  nonlocal_name    | :statement    | "nonlocal a"                         | "global"
+  raise_error      | :statement    | "raise $e from a"                    | "raise"
+  assertion        | :statement    | "assert $e, a"                       | "assert"
+  for_loop         | :statement    | "for $t in $e:$b"                    | "for-loop"
+  for_else         | :statement    | "for a in b:$b\nelse:$b"             | "for-loop loop-else"
+  async_for        | :statement    | "async for a in b:$b"                | "for-loop async"
+  async_for_else   | :statement    | "async for a in b:$b\nelse:$b"       | "for-loop loop-else async"
+  while_loop       | :statement    | "while $e:$b"                        | "while-loop"
+  while_else       | :statement    | "while a:$b\nelse:$b"                | "while-loop loop-else"
+  with_block       | :statement    | "with $e as $t, a:$b"                | "with"
+  async_with       | :statement    | "async with a:$b"                    | "with async"
+  try_except       | :statement    | "try:$b\nexcept $e as a:$b\nelse:$b" | "try"
+  try_group        | :statement    | "try: a\nexcept* b:$b"               | "try"
+  try_finally      | :statement    | "try: a\nfinally:$b"                 | "try"
+  match_case       | :statement    | "match $e:\n  case $p:$b"            | "match"
+  match_guard      | :statement    | "match a:\n  case b if $e: c"        | "match"
+
+  if_only          | :conditional  | "if $e:$b"                           | "if"
+  if_else          | :conditional  | "if a:$b\nelse:$b"                   | "if else"
+  if_elif          | :conditional  | "if a:$b\nel$c"                      | "if elif"
+
+  function         | :definition   | "def f(a, /, b, *, c):$b"            | "function-definition"
+  documented       | :definition   | "def f():\n    'About.'$b"           | "function-definition docstring"
+  hinted           | :definition   | "def f(a: list[int]): a"             | "function-definition type-hint"
+  hinted_result    | :definition   | "def f() -> None: a"                 | "function-definition type-hint"
+  defaulted        | :definition   | "def f(a=$e): a"                     | "function-definition default-parameter"
+  keyword_default  | :definition   | "def f(*, a, b=$e): a"               | "function-definition default-parameter"
+  any_arguments    | :definition   | "def f(*a): a"                       | "function-definition variable-parameters"
+  any_keywords     | :definition   | "def f(**a): a"                      | "function-definition variable-parameters"
+  async_function   | :definition   | "async def f():$b"                   | "function-definition async"
+  async_documented | :definition   | "async def f(): 'About.'"            | "function-definition async docstring"
+  class_only       | :definition   | "class A():$b"                       | "class"
+  class_documented | :definition   | "class A: 'About.'"                  | "class docstring"
+  subclass         | :definition   | "class A($e): a"                     | "class inheritance"
+  decorated        | :definition   | "@$e\n$d"                            | ""
+
+  target_name      | :target       | "a"                                  | ""
+  target_attribute | :target       | "$e.a"                               | "attribute"
+  target_tuple     | :target       | "($t, $t)"                           | "unpacking"
+  target_list      | :target       | "[$t]"                               | "unpacking"
+  target_rest      | :target       | "(a, *b)"                            | "unpacking star-unpacking"
+
+  case_name        | :case_pattern | "a"                                  | ""
+  case_number      | :case_pattern | "-1"                                 | "number"
+  case_string      | :case_pattern | "'a'"                                | "string"
+  case_none        | :case_pattern | "None"                               | "none"
+  case_boolean     | :case_pattern | "False"                              | "boolean"
+  case_attribute   | :case_pattern | "a.b"                                | "attribute"
+  case_sequence    | :case_pattern | "[$p, *_]"                           | ""
+  case_either      | :case_pattern | "$p | $p"                            | ""
+  case_class       | :case_pattern | "A(b=$p)"                            | ""
+
+  variable         | :expression   | "a"                                  | ""
+  integer          | :expression   | "1"                                  | "number"
+  text             | :expression   | "'a[1:]'"                            | "string"
+}
+
+pub fn Form.has(self, concept: Str) -> Bool { @concepts.words().has(concept) }
+
+pub fn Form.holes(self) -> List<Hole> {
+  @template.split('$').list()[1..].map(rest => {
+    Hole.all.first_where(hole => hole.letter == Char(rest[0]))
+      else panic("each $ has a hole's letter")
+  })
+}

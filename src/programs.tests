@@ -1,0 +1,115 @@
+// Python programs that are built from forms, and a plain model of their concepts. The model reads
+// how a program was built, so it needs no parser, tree or pattern.
+import random { Rng }
+import ./forms { Form, Hole, fits }
+
+// It has a part for each of its form's holes. `line` is where it begins, once it's been written.
+pub data Code { form: Form, parts: List<Code>, line: Int = 0 }
+
+pub data Program { source: Text, first_lines: Map<Text, Int> }
+
+pub fn forms_for(hole: Hole) -> List<Form> { Form.all.filter(form => fits(hole, form.sort)) }
+
+pub fn simplest(form: Form) -> Code {
+  Code { form, parts: form.holes().map(hole => simplest(hole.filler)) }
+}
+
+pub fn placed_in(form: Form, at: Int, part: Code) -> Code {
+  var code = simplest(form)
+  code.parts[at] = part
+  code
+}
+
+// Most forms have no holes, so it leans toward those that do, or little would be nested.
+pub fn draw(edit rng: Rng, hole: Hole, depth: Int) -> Code {
+  if depth == 0 { return simplest(hole.filler) }
+  choices = forms_for(hole)
+  form = rng.sample(choices, 2).max_by(form => form.holes().size) else panic("each hole has forms")
+  Code { form, parts: form.holes().map(inner => draw(edit rng, inner, depth - 1)) }
+}
+
+// Code that isn't a statement is put in one.
+pub fn Program.new(take code: Code) -> Program {
+  var statement = code, source = ""
+  while not fits(:statement, statement.form.sort) {
+    statement = match statement.form.sort {
+      :target => placed_in(:assign, 0, statement)
+      :case_pattern => placed_in(:match_case, 1, statement)
+      else => placed_in(:evaluated, 0, statement)
+    }
+  }
+
+  statement.write(edit source, "")
+  var first_lines = Map<Text, Int>()
+  statement.note_concepts(edit first_lines)
+  Program { source, first_lines }
+}
+
+fn Code.write(edit self, edit source: Text, indent: Str) {
+  @line = source.count("\n") + 1
+  pieces = @form.template.split('$').list()
+  source.add(pieces[0].replace("\n", "\n{indent}"))
+  for at, hole in @form.holes() {
+    inner: Text = if hole == :block { "{indent}    " } else { indent }
+    if hole == :block { source.add("\n{inner}") }
+
+    // The brackets keep an operator from taking over part of its neighbor.
+    is_bracketed = @parts[at].form.sort == :expression
+    if is_bracketed { source.add("(") }
+    @parts[at].write(edit source, inner)
+    if is_bracketed { source.add(")") }
+    source.add(pieces[at + 1][1..].replace("\n", "\n{indent}"))
+  }
+}
+
+fn Code.note_concepts(self, edit first_lines: Map<Text, Int>) {
+  for concept in @form.concepts.words().list() + @combinations() {
+    first_lines[concept] = min(@line, first_lines.get(concept) else @line)
+  }
+
+  // It's reported at the def or the class that follows it.
+  if @form == :decorated {
+    var definition = @parts[1]
+    while definition.form == :decorated { definition = definition.parts[1] }
+    first_lines["decorator"] =
+      min(definition.line, first_lines.get("decorator") else definition.line)
+  }
+
+  for part in @parts { part.note_concepts(edit first_lines) }
+}
+
+// It has one of these concepts, and not just inside a function or a class that it defines.
+fn Code.reaches(self, concepts: [Str]) -> Bool {
+  concepts.any(concept => @form.has(concept))
+    or (@form == :decorated or @form.sort != :definition)
+      and @parts.any(part => part.reaches(concepts))
+}
+
+fn Code.blocks(self) -> List<Code> {
+  var blocks = List<Code>()
+  for at, hole in @form.holes() {
+    if hole == :block { blocks.push(@parts[at]) }
+  }
+
+  blocks
+}
+
+// The concepts that it has because of what fills its holes.
+fn Code.combinations(self) -> List<Str> {
+  var found = List<Str>()
+  blocks = @blocks()
+
+  // A loop's else runs once, so it isn't in the loop.
+  if @form.has("for-loop") or @form.has("while-loop") {
+    if blocks[0].reaches(["for-loop", "while-loop"]) { found.push("nested-loop") }
+    if blocks[0].reaches(["if"]) { found.push("if-in-loop") }
+  }
+
+  if @form.has("if") and blocks.any(block => block.reaches(["if"])) { found.push("nested-if") }
+  if @form.has("function-definition")
+      and blocks.any(block => block.reaches(["function-definition"])) {
+    found.push("nested-function")
+  }
+
+  found
+}
