@@ -70,7 +70,7 @@
   {"name": "try", "about": "handling an exception", "patterns": ["Try|TryStar"]},
   {"name": "raise", "about": "raising an exception", "patterns": ["Raise"]},
   {"name": "assert", "about": "an assert statement", "patterns": ["Assert"]},
-  {"name": "async", "about": "async and await", "patterns": ["AsyncFunctionDef|AsyncFor|AsyncWith|Await"]},
+  {"name": "async", "about": "async and await", "patterns": ["AsyncFunctionDef|AsyncFor|AsyncWith|Await", "comprehension(is_async=_)"]},
   {"name": "nested-loop", "about": "a loop inside a loop", "patterns": ["For|AsyncFor|While(body contains For|AsyncFor|While)"]},
   {"name": "if-in-loop", "about": "an if statement inside a loop", "patterns": ["For|AsyncFor|While(body contains If)"]},
   {"name": "nested-if", "about": "an if statement inside another", "patterns": ["If(body contains If)", "If(orelse contains If)"]},
@@ -87,6 +87,6 @@
     "Indexes(elts=BinOp(op=BitAnd|BitOr, right contains anywhere Compare|Invert))"
   ]},
   {"name": "filtered-comprehension", "about": "[x for x in items if x > 0]", "patterns": ["comprehension(ifs=_)"]},
-  {"name": "nested-comprehension", "about": "a comprehension with two fors, or one that makes another", "patterns": ["_(generators[1]=_)", "_(elt contains comprehension)", "DictComp(value contains comprehension)"]},
+  {"name": "nested-comprehension", "about": "a comprehension with two fors, or one that makes another", "patterns": ["_(generators[1]=_)", "_(elt contains comprehension)", "DictComp(key contains comprehension)", "DictComp(value contains comprehension)"]},
   {"name": "nested-function", "about": "a def inside a function", "patterns": ["FunctionDef|AsyncFunctionDef(body contains FunctionDef|AsyncFunctionDef)"]}
 ]

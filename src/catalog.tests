@@ -71,7 +71,12 @@ const samples: List<(Text, Text)> = [
   ("[a for a in b if c]", "comprehension filtered-comprehension"),
   ("[a for b in c for a in b]", "comprehension nested-comprehension"),
   ("[[a for a in b] for b in c]", "comprehension nested-comprehension"),
+  (
+    `{f(a for a in b): b for b in c}`,
+    "call comprehension generator-expression nested-comprehension",
+  ),
   ("(a for a in b)", "generator-expression"),
+  ("(a async for a in b)", "generator-expression async"),
   ("def f(a, *, b): return a", "function-definition return"),
   (
     "def f(*a, b=c): 'About.'",

@@ -101,6 +101,74 @@ pub table Form     | sort: Sort    | template: Str                        | conc
   variable         | :expression   | "a"                                  | ""
   integer          | :expression   | "1"                                  | "number"
   text             | :expression   | "'a[1:]'"                            | "string"
+  fraction         | :expression   | "1.5"                                | "number"
+  imaginary        | :expression   | "2j"                                 | "number"
+  byte_text        | :expression   | "b'a'"                               | "bytes"
+  formatted        | :expression   | "f'\{a}'"                            | "f-string"
+  formatted_code   | :expression   | "f'\{[a]!r}'"                        | "f-string list"
+  formatted_spec   | :expression   | "f'\{a:\{b}}'"                       | "f-string format-spec"
+  truth            | :expression   | "True"                               | "boolean"
+  nothing          | :expression   | "None"                               | "none"
+  dots             | :expression   | "..."                                | "ellipsis"
+  range_name       | :expression   | "range"                              | ""
+  enumerate_name   | :expression   | "enumerate"                          | ""
+  zip_name         | :expression   | "zip"                                | ""
+  named            | :expression   | "a := $e"                            | "assignment-expression"
+  negated          | :expression   | "-$e"                                | ""
+  positive         | :expression   | "+$e"                                | ""
+  add              | :expression   | "$e + $e"                            | "arithmetic"
+  subtract         | :expression   | "a - $e"                             | "arithmetic"
+  multiply         | :expression   | "$e * a"                             | "arithmetic"
+  divide           | :expression   | "a / b"                              | "arithmetic"
+  power            | :expression   | "a ** b"                             | "arithmetic"
+  floor_divide     | :expression   | "$e // a"                            | "integer-division"
+  percent          | :expression   | "$e % $e"                            | ""
+  matrix_product   | :expression   | "a @ $e"                             | "matrix-product"
+  bit_and          | :expression   | "$e & $e"                            | "bitwise-operator"
+  bit_or           | :expression   | "$e | $e"                            | "bitwise-operator"
+  bit_xor          | :expression   | "$e ^ a"                             | "bitwise-operator"
+  inverted         | :expression   | "~$e"                                | "bitwise-operator"
+  shift_left       | :expression   | "a << b"                             | "bitwise-operator"
+  shift_right      | :expression   | "a >> b"                             | "bitwise-operator"
+  less             | :expression   | "$e < $e"                            | "comparison"
+  at_most          | :expression   | "a <= b"                             | "comparison"
+  greater          | :expression   | "a > b"                              | "comparison"
+  at_least         | :expression   | "a >= b"                             | "comparison"
+  equal            | :expression   | "a == b"                             | "comparison"
+  unequal          | :expression   | "a != b"                             | "comparison"
+  between          | :expression   | "a < $e <= b"                        | "comparison chained-comparison"
+  member           | :expression   | "$e in a"                            | "membership-test"
+  not_member       | :expression   | "a not in b"                         | "membership-test"
+  same             | :expression   | "a is $e"                            | "identity-test"
+  not_same         | :expression   | "a is not b"                         | "identity-test"
+  both             | :expression   | "$e and a"                           | "boolean-operator"
+  either           | :expression   | "a or $e"                            | "boolean-operator"
+  opposite         | :expression   | "not $e"                             | "boolean-operator"
+  choice           | :expression   | "$e if $e else a"                    | "conditional-expression"
+  call             | :expression   | "$e($e)"                             | "call"
+  call_keyword     | :expression   | "f(a=$e)"                            | "call keyword-argument"
+  call_spread      | :expression   | "f(*$e)"                             | "call star-unpacking"
+  call_keywords    | :expression   | "f(**$e)"                            | "call star-unpacking"
+  attribute        | :expression   | "$e.range"                           | "attribute"
+  empty_list       | :expression   | "[]"                                 | "list"
+  list             | :expression   | "[$e, $e]"                           | "list"
+  tuple            | :expression   | "$e, $e"                             | "tuple"
+  set              | :expression   | "\{$e}"                              | "set"
+  dictionary       | :expression   | "\{$e: $e}"                          | "dictionary"
+  merged           | :expression   | "\{a: b, **$e}"                      | "dictionary star-unpacking"
+  list_of          | :expression   | "[$e for $t in $e]"                  | "comprehension"
+  set_of           | :expression   | "\{$e for a in b}"                   | "comprehension"
+  dictionary_of    | :expression   | "\{$e: $e for a in b}"               | "comprehension"
+  generator        | :expression   | "$e for a in $e"                     | "generator-expression"
+  filtered         | :expression   | "[a for a in b if $e]"               | "comprehension filtered-comprehension"
+  two_fors         | :expression   | "a for b in c for a in b"            | "generator-expression nested-comprehension"
+  async_generator  | :expression   | "a async for a in b"                 | "generator-expression async"
+  lambda           | :expression   | "lambda a: $e"                       | "lambda"
+  lambda_default   | :expression   | "lambda a=$e: a"                     | "lambda default-parameter"
+  lambda_any       | :expression   | "lambda *a: a"                       | "lambda variable-parameters"
+  yielded          | :expression   | "yield $e"                           | "yield"
+  yielded_from     | :expression   | "yield from a"                       | "yield"
+  awaited          | :expression   | "await $e"                           | "async"
 }
 
 pub fn Form.has(self, concept: Str) -> Bool { @concepts.words().has(concept) }

@@ -63,7 +63,9 @@ fn Code.write(edit self, edit source: Text, indent: Str) {
 }
 
 fn Code.note_concepts(self, edit first_lines: Map<Text, Int>) {
-  for concept in @form.concepts.words().list() + @combinations() {
+  for concept in @form.concepts.words().list()
+      + @statement_combinations()
+      + @expression_combinations() {
     first_lines[concept] = min(@line, first_lines.get(concept) else @line)
   }
 
@@ -80,9 +82,11 @@ fn Code.note_concepts(self, edit first_lines: Map<Text, Int>) {
 
 // It has one of these concepts, and not just inside a function or a class that it defines.
 fn Code.reaches(self, concepts: [Str]) -> Bool {
-  concepts.any(concept => @form.has(concept))
-    or (@form == :decorated or @form.sort != :definition)
-      and @parts.any(part => part.reaches(concepts))
+  if concepts.any(concept => @form.has(concept)) { return true }
+  if @form == :decorated { return @parts[1].reaches(concepts) }
+  @form.sort != :definition
+    and not @form.has("lambda")
+    and @parts.any(part => part.reaches(concepts))
 }
 
 fn Code.blocks(self) -> List<Code> {
@@ -95,7 +99,7 @@ fn Code.blocks(self) -> List<Code> {
 }
 
 // The concepts that it has because of what fills its holes.
-fn Code.combinations(self) -> List<Str> {
+fn Code.statement_combinations(self) -> List<Str> {
   var found = List<Str>()
   blocks = @blocks()
 
@@ -112,4 +116,27 @@ fn Code.combinations(self) -> List<Str> {
   }
 
   found
+}
+
+fn Code.expression_combinations(self) -> List<Str> {
+  first = (@parts.first() else return []).form
+  makers = ["comprehension", "generator-expression"]
+  match @form {
+    // A sign on a constant is part of how it's written.
+    :negated | :positive if not is_constant(first) => ["arithmetic"]
+    :percent if first is :text | :byte_text or first.has("f-string") => ["percent-format"]
+    :percent => ["integer-division"]
+    :call if first == :attribute => ["method-call"]
+    :call if first == :range_name => ["range"]
+    :call if first == :enumerate_name => ["enumerate"]
+    :call if first == :zip_name => ["zip"]
+    :list if @parts.any(item => item.form is :list | :empty_list) => ["nested-list"]
+    :list_of | :set_of | :generator if @parts[0].reaches(makers) => ["nested-comprehension"]
+    :dictionary_of if @parts.any(made => made.reaches(makers)) => ["nested-comprehension"]
+    else => []
+  }
+}
+
+fn is_constant(form: Form) -> Bool {
+  form is :integer | :fraction | :imaginary | :text | :byte_text | :truth | :nothing | :dots
 }

@@ -6,6 +6,7 @@ The tree is the ast module's, except where that would make one idea look like an
 - A type annotation is an Annotation with nothing inside, since list[int] isn't indexing.
 - The indexes in table[1, 2] are Indexes, and not a Tuple.
 - An elif is in the field elif of its If, and not in orelse.
+- A comprehension has is_async only if it is async, since a pattern can't tell 0 from 1.
 """
 import ast
 import warnings
@@ -70,6 +71,8 @@ def children(node):
             continue
         for position, child in enumerate(held if isinstance(held, list) else [held]):
             if child is None and field == "kw_defaults":  # It only marks a parameter with no default.
+                continue
+            if field == "is_async" and not child:
                 continue
             name = "elif" if field == "orelse" and is_elif(node, child) else field
             replacement = stand_in(node, field, position, child)
