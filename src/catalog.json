@@ -33,7 +33,12 @@
   {"name": "tuple", "about": "(1, 2)", "patterns": ["Tuple(ctx=Load)"]},
   {"name": "dictionary", "about": "{'a': 1}", "patterns": ["Dict"]},
   {"name": "set", "about": "{1, 2}", "patterns": ["Set"]},
-  {"name": "indexing", "about": "items[0]", "patterns": ["Subscript(not slice=Slice|Indexes)", "Indexes(elts=Constant|Name|Attribute|Subscript|Call|UnaryOp|BinOp)"]},
+  {"name": "indexing", "about": "items[0]", "patterns": [
+    "Subscript(not slice=Slice|Indexes)",
+    "Indexes(elts=Constant|JoinedStr|Name|Attribute|Subscript|Call|Starred|NamedExpr|IfExp|Lambda)",
+    "Indexes(elts=UnaryOp|BinOp|BoolOp|Compare|Await|Yield|YieldFrom)",
+    "Indexes(elts=List|Tuple|Set|Dict|ListComp|SetComp|DictComp|GeneratorExp)"
+  ]},
   {"name": "negative-index", "about": "items[-1]", "patterns": ["Subscript(slice=UnaryOp(op=USub))", "Indexes(elts=UnaryOp(op=USub))", "Slice(lower=UnaryOp(op=USub))", "Slice(upper=UnaryOp(op=USub))"]},
   {"name": "slicing", "about": "items[1:3]", "patterns": ["Slice"]},
   {"name": "slice-step", "about": "items[::2]", "patterns": ["Slice(step=_)"]},

@@ -46,6 +46,9 @@ const samples: List<(Text, Text)> = [
   ("a[::-1]", "number slicing slice-step"),
   ("a[:, :]", "slicing multi-axis-indexing"),
   ("a[:, i]", "indexing slicing multi-axis-indexing"),
+  ("a[:, [i, j]]", "list indexing slicing multi-axis-indexing"),
+  ("a[:, b > c]", "comparison indexing slicing multi-axis-indexing boolean-mask"),
+  ("a[(i, j)]", "indexing multi-axis-indexing"),
   ("a[i][j] = x", "assignment indexing item-assignment chained-indexing"),
   ("a[a > b]", "comparison indexing boolean-mask"),
   ("a[(a > b) & c]", "bitwise-operator comparison indexing boolean-mask"),
@@ -244,13 +247,17 @@ fn expect_models_concepts(catalog: Catalog, code: Code) {
 
 test "each form has the model's concepts, in each hole of each other form" {
   catalog = Catalog.built_in(Python.kinds())
-  outer = each(Form.all)
-  expect_models_concepts(catalog, programs.simplest(outer))
-  for at, hole in outer.holes() {
-    for inner in programs.forms_for(hole) {
-      expect_models_concepts(catalog, programs.placed_in(outer, at, programs.simplest(inner)))
-    }
+  for code in programs.fillings(each(Form.all)) { expect_models_concepts(catalog, code) }
+}
+
+test "those programs have every built-in concept between them" {
+  var seen = Set<Text>()
+  for code in Form.all.flat_map(form => programs.fillings(form)) {
+    seen.extend(Program(code).first_lines.keys())
   }
+
+  definitions = Catalog.built_in(Python.kinds()).definitions()
+  expect seen == Set.of(definitions.map(definition => Text(definition.name)))
 }
 
 test "one statement is nested in another as the model says, whatever stands between them" {
@@ -275,7 +282,14 @@ test "one statement is nested in another as the model says, whatever stands betw
 test "a drawn program has the model's concepts, at the model's lines" (seed: u64) {
   catalog = Catalog.built_in(Python.kinds())
   var rng = random.new(seed)
-  for depth in 2..=6 {
-    expect_models_concepts(catalog, programs.draw(edit rng, :statement, depth))
+  for depth in 2..=5 {
+    expect_models_concepts(catalog, programs.draw(edit rng, :statement, depth + 1))
+    expect_models_concepts(catalog, programs.draw(edit rng, :expression, depth))
+    axis = programs.draw(edit rng, :axis, depth)
+    expect_models_concepts(catalog, programs.placed_in(:three_axes, 0, axis))
+    expect_models_concepts(
+      catalog,
+      programs.placed_in(:item, 1, programs.draw(edit rng, :index, depth)),
+    )
   }
 }

@@ -1,7 +1,17 @@
 // The pieces that drawn Python programs are made of. They're written from Python's grammar and
 // from what `taught concepts` says of each concept, and not from the catalog's patterns.
 
-pub type Sort = statement | conditional | definition | expression | target | case_pattern
+// A tuple has a sort of its own, since as a whole index it's several axes.
+pub type Sort =
+  | statement
+  | conditional
+  | definition
+  | expression
+  | tuple
+  | target
+  | case_pattern
+  | slice
+  | axes
 
 // In a template, $ and one of these letters is a hole for another form.
 pub table Hole | letter: Char | filler: Form {
@@ -12,13 +22,17 @@ pub table Hole | letter: Char | filler: Form {
   expression   | 'e'          | :variable
   target       | 't'          | :target_name
   case_pattern | 'p'          | :case_name
+  index        | 'i'          | :variable
+  axis         | 'a'          | :variable
 }
 
 pub table fits(hole: Hole, sort: Sort) -> Bool {
   :statement or :block | :statement or :conditional or :definition => true
   :conditional         | :conditional                              => true
   :definition          | :definition                               => true
-  :expression          | :expression                               => true
+  :expression          | :expression or :tuple                     => true
+  :index               | :expression or :slice or :axes            => true
+  :axis                | :expression or :tuple or :slice           => true
   :target              | :target                                   => true
   :case_pattern        | :case_pattern                             => true
   _                    | _                                         => false
@@ -152,7 +166,7 @@ pub table Form     | sort: Sort    | template: Str                        | conc
   attribute        | :expression   | "$e.range"                           | "attribute"
   empty_list       | :expression   | "[]"                                 | "list"
   list             | :expression   | "[$e, $e]"                           | "list"
-  tuple            | :expression   | "$e, $e"                             | "tuple"
+  tuple            | :tuple        | "$e, $e"                             | "tuple"
   set              | :expression   | "\{$e}"                              | "set"
   dictionary       | :expression   | "\{$e: $e}"                          | "dictionary"
   merged           | :expression   | "\{a: b, **$e}"                      | "dictionary star-unpacking"
@@ -169,6 +183,18 @@ pub table Form     | sort: Sort    | template: Str                        | conc
   yielded          | :expression   | "yield $e"                           | "yield"
   yielded_from     | :expression   | "yield from a"                       | "yield"
   awaited          | :expression   | "await $e"                           | "async"
+
+  item             | :expression   | "$e[$i]"                             | ""
+  target_item      | :target       | "$e[$i]"                             | "item-assignment"
+  update_item      | :statement    | "a[b] *= c"                          | "update-assignment arithmetic indexing item-assignment"
+  delete_item      | :statement    | "del a[b]"                           | "del indexing"
+  whole_slice      | :slice        | ":"                                  | "slicing"
+  bounded_slice    | :slice        | "$e:$e"                              | "slicing"
+  stepped_slice    | :slice        | "::$e"                               | "slicing slice-step"
+  spread_axes      | :axes         | ":, *a"                              | "multi-axis-indexing slicing star-unpacking indexing"
+  one_axis         | :axes         | "$a,"                                | "multi-axis-indexing"
+  before_slice     | :axes         | "$a, :"                              | "multi-axis-indexing slicing"
+  three_axes       | :axes         | ":, $a, $a"                          | "multi-axis-indexing slicing"
 }
 
 pub fn Form.has(self, concept: Str) -> Bool { @concepts.words().has(concept) }

@@ -20,7 +20,17 @@ pub fn placed_in(form: Form, at: Int, part: Code) -> Code {
   code
 }
 
-// Most forms have no holes, so it leans toward those that do, or little would be nested.
+// The form at its simplest, and then with each form that fits in each of its holes.
+pub fn fillings(form: Form) -> List<Code> {
+  var fillings: List<Code> = [simplest(form)]
+  for at, hole in form.holes() {
+    fillings.append(forms_for(hole).map(inner => placed_in(form, at, simplest(inner))))
+  }
+
+  fillings
+}
+
+// It leans toward forms with more holes, or little would be nested.
 pub fn draw(edit rng: Rng, hole: Hole, depth: Int) -> Code {
   if depth == 0 { return simplest(hole.filler) }
   choices = forms_for(hole)
@@ -35,6 +45,7 @@ pub fn Program.new(take code: Code) -> Program {
     statement = match statement.form.sort {
       :target => placed_in(:assign, 0, statement)
       :case_pattern => placed_in(:match_case, 1, statement)
+      :slice | :axes => placed_in(:item, 1, statement)
       else => placed_in(:evaluated, 0, statement)
     }
   }
@@ -54,7 +65,7 @@ fn Code.write(edit self, edit source: Text, indent: Str) {
     if hole == :block { source.add("\n{inner}") }
 
     // The brackets keep an operator from taking over part of its neighbor.
-    is_bracketed = @parts[at].form.sort == :expression
+    is_bracketed = fits(:expression, @parts[at].form.sort)
     if is_bracketed { source.add("(") }
     @parts[at].write(edit source, inner)
     if is_bracketed { source.add(")") }
@@ -133,10 +144,39 @@ fn Code.expression_combinations(self) -> List<Str> {
     :list if @parts.any(item => item.form is :list | :empty_list) => ["nested-list"]
     :list_of | :set_of | :generator if @parts[0].reaches(makers) => ["nested-comprehension"]
     :dictionary_of if @parts.any(made => made.reaches(makers)) => ["nested-comprehension"]
+    :bounded_slice if @parts.any(bound => bound.form == :negated) => ["negative-index"]
+    :item | :target_item => @index_combinations()
     else => []
   }
 }
 
 fn is_constant(form: Form) -> Bool {
   form is :integer | :fraction | :imaginary | :text | :byte_text | :truth | :nothing | :dots
+}
+
+// A whole index and each axis of several are judged alike.
+fn Code.index_combinations(self) -> List<Str> {
+  index = @parts[1]
+  axes: List<Code> = if index.form.sort == :axes { index.parts } else { [index] }
+  var found = List<Str>()
+  if @parts[0].form == :item { found.push("chained-indexing") }
+  if axes.any(axis => axis.form.sort != :slice) { found.push("indexing") }
+  if axes.any(axis => axis.form == :negated) { found.push("negative-index") }
+  if axes.any(
+    axis => is_mask_sign(axis.form) or (axis.form is :bit_and | :bit_or and axis.has_mask_sign())
+  ) {
+    found.push("boolean-mask")
+  }
+
+  found
+}
+
+// Python calls `in` and `is` comparisons too.
+fn is_mask_sign(form: Form) -> Bool {
+  form == :inverted
+    or ["comparison", "membership-test", "identity-test"].any(concept => form.has(concept))
+}
+
+fn Code.has_mask_sign(self) -> Bool {
+  is_mask_sign(@form) or @parts.any(part => part.has_mask_sign())
 }
