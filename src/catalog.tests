@@ -260,9 +260,9 @@ test "those programs have every built-in concept between them" {
   expect seen == Set.of(definitions.map(definition => Text(definition.name)))
 }
 
-test "one statement is nested in another as the model says, whatever stands between them" {
+test "one form is nested in another as the model says, whatever stands between them" {
   catalog = Catalog.built_in(Python.kinds())
-  middle = each(programs.forms_for(:block))
+  middle = each(Form.all)
   for (outer, outer_at, inner) in [
     (Form.for_else, 0, Form.while_loop),
     (Form.for_else, 1, Form.while_loop),
@@ -270,7 +270,14 @@ test "one statement is nested in another as the model says, whatever stands betw
     (Form.if_else, 0, Form.if_only),
     (Form.if_else, 1, Form.if_only),
     (Form.function, 0, Form.function),
+    (Form.list_of, 0, Form.generator),
+    (Form.dictionary_of, 0, Form.set_of),
+    (Form.dictionary_of, 1, Form.list_of),
+    (Form.item, 1, Form.less),
+    (Form.before_slice, 0, Form.inverted),
+    (Form.before_slice, 0, Form.whole_slice),
   ] {
+    if not forms.fits(outer.holes()[outer_at], middle.sort) { continue }
     for at, hole in middle.holes() {
       if not forms.fits(hole, inner.sort) { continue }
       between = programs.placed_in(middle, at, programs.simplest(inner))
