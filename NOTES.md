@@ -18,14 +18,16 @@
 
 ## Other rules
 - A lesson's exercises come after all of its examples, so they may use what it introduces.
-- A concept is reported once for each exercise, at the first line that has it. For a combination or an `else`, that's where the enclosing statement begins.
+- A concept is reported once for each exercise, at the first line that has it. For a combination, an `else` or an `elif`, that's where the enclosing statement begins, and an `elif` encloses what follows it. For an operator, it's where the expression begins, and for a decorator or a docstring, it's the line of the `def` or `class`.
 - A combination is a concept of its own. Two loops side by side don't teach nested loops.
 - Comments and a file's own docstring have no concepts, so a solution can state its task there.
-- Syntax counts wherever it's written, even in code that would never run.
+- Syntax counts wherever it's written, even in a `case` or in code that would never run, but not inside a type annotation.
+- An `elif` is known by lining up with its `if`, so a form feed at the start of just one of those lines makes it an `else` with a nested `if`.
 - `skip` reports a lesson that's overloaded anyway only if skipping adds to it. A concept that's lost or moved isn't itself a problem, and doesn't change the exit code.
 - A plan keeps its lessons in the workshop's order, and prefers the lesson that introduces a concept to a later one that also shows it.
 - A plan includes an exercise's own lesson only if that's necessary. Exercises that are ready at the same point keep the workshop's order, and one that's named twice is set once.
 - A plan may include a lesson that the whole workshop already overloads, but never adds to it. It says so, and still exits with 0.
 - No two lessons may share a name, nor two exercises, nor two concepts, including the built-in ones. A name can't be blank or have control characters.
+- A name on the command line has to match exactly, in letter case and spaces too. One that begins with `-` goes after `--`.
 - An unknown field in workshop.json is refused, and so is an unknown concept, lesson or exercise, or an unknown kind of node or field in a pattern.
 - A workshop's files have to be inside its folder, even through links. They're plain Python, so IPython's `%` commands aren't supported. The first file that's a notebook, or can't be read or parsed, stops the command.
