@@ -167,12 +167,6 @@ pub fn worsened(before: [Overload], short: Course, limit: Limit) -> List<Overloa
     prove every name, size in old_sizes {
       any old_at, lesson in whole.lessons { lesson.name == name and load(whole, old_at) == size }
     }
-
-    prove every old_at, lesson in whole.lessons {
-      if load(whole, old_at) > limit { old_sizes.get(lesson.name) == load(whole, old_at) }
-    }
-
-    prove every overload in after { overload.concepts.size > limit }
   }
 
   after.filter(overload => has_grown(old_sizes, overload))

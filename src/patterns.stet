@@ -177,16 +177,10 @@ fn Pattern.match_nodes(self, tree: Tree) -> List<Bool> {
 
   var matches = tree.nodes.map(node => @labels.is_empty() or @labels.has(node.label))
   for done, condition in @conditions {
-    invariant matches.size == tree.nodes.size
     invariant every at in 0..matches.size { matches[at] == @meets_first(done, tree, at) }
 
     if not matches.has(true) { break }
     for at, is_found in condition.search_fields(tree) {
-      invariant matches.size == tree.nodes.size
-      invariant every other in 0..matches.size {
-        matches[other] == @meets_first(if other < at { done + 1 } else { done }, tree, other)
-      }
-
       if is_found == condition.is_negated { matches[at] = false }
     }
   }
@@ -212,7 +206,6 @@ fn Condition.search_fields(self, tree: Tree) -> List<Bool> {
 
   // Going backward reaches each node after everything below it.
   for at in reverse 1..tree.nodes.size {
-    invariant leads_to_match.size == tree.nodes.size and is_found.size == tree.nodes.size
     invariant every above, node in tree.nodes {
       leads_to_match[above]
         == (@pattern.matches(tree, above)
@@ -229,6 +222,7 @@ fn Condition.search_fields(self, tree: Tree) -> List<Bool> {
       }
     }
 
+    // All of this node's children have been visited, so its answer is final.
     prove leads_to_match[at] == @reaches_match(tree, at)
     if not leads_to_match[at] { continue }
     node = tree.nodes[at]

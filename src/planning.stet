@@ -124,13 +124,7 @@ fn without_revision(course: Course) -> Course {
 
   var short = Course { prior: course.prior, lessons: [] }
   for at, concepts in pace.new_concepts(course) {
-    invariant keeps_order(short, course)
     invariant every lesson in short.lessons { course.lessons[..at].has(lesson) }
-    invariant every concept: Text {
-      short.has_taught(concept, short.lessons.size) == course.has_taught(concept, at)
-    }
-
-    invariant every kept in 0..short.lessons.size { keeps_load(course, short, kept) }
 
     if not concepts.is_empty() {
       spec before = short
@@ -158,9 +152,6 @@ fn necessary_lessons(course: Course, wanted: [Exercise], limit: Limit) -> Course
   var short = without_revision(course)
   candidate_count = short.lessons.size
   for at in reverse 0..candidate_count {
-    invariant is_part_of(short, course) and keeps_order(short, course)
-    invariant at <= short.lessons.size
-    invariant if prepares_for(course, wanted) { prepares_for(short, wanted) }
     invariant if prepares_for(course, wanted) and course.has_distinct_lessons() {
       is_workable(course, short, wanted, limit) and every later in at..short.lessons.size {
         not is_workable(course, short.without(later), wanted, limit)

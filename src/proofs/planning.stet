@@ -47,9 +47,6 @@ proof fn dropping_adds_to_later_loads(course: Course, dropped: Int) {
     pace.load(shorter, at) >= pace.load(course, at + 1)
   } by {
     prove shorter.lessons[at] == course.lessons[at + 1]
-    prove every concept: Text {
-      if shorter.has_taught(concept, at) { course.has_taught(concept, at + 1) }
-    }
 
     pace.load_grows(course, at + 1, shorter, at)
   }
@@ -73,7 +70,6 @@ proof fn stays_necessary(
   spec broken = short.without(later)
   spec both = broken.without(dropped)
   prove identical(both, short.without(dropped).without(later - 1))
-  prove if prepares_for(both, wanted) { prepares_for(broken, wanted) }
   prove every at in 0..broken.lessons.size {
     if pace.is_worsened(whole, broken, at, limit) {
       at >= later and pace.is_worsened(whole, both, at - 1, limit)
@@ -82,6 +78,8 @@ proof fn stays_necessary(
     dropping_adds_to_later_loads(short, later)
     dropping_adds_to_later_loads(broken, dropped)
     prove not pace.is_worsened(whole, short, at, limit)
+
+    // Only a lesson after the missing one can be overloaded by its loss.
     prove at >= later
   }
 }
