@@ -280,6 +280,20 @@ test "a % needs percent-format after text in quotes, and otherwise integer-divis
   })
 }
 
+test "an elif is told from an else with an if in it, even after a page break" with scenarios {
+  with_workshop(() => {
+    write_lesson("if", "\x0cif a: x\nelif b: y", [
+      ("chain", "if a: x\nelif b: y"),
+      ("nested", "\x0cif a: x\nelse:\n if b: y"),
+    ])
+    expect run_command("check w") == printed(1, [
+      "nested.py:1: exercise nested needs else, which no lesson teaches",
+      "nested.py:1: exercise nested needs nested-if, which no lesson teaches",
+      "2 early uses and 0 overloaded lessons.",
+    ])
+  })
+}
+
 test "skip shows where concepts go, and what breaks that didn't before" with scenarios {
   with_workshop(() => {
     expect run_command("skip w lists --max-new 2") == printed(1, [
