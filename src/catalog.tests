@@ -1,5 +1,5 @@
 import random
-import ./forms { Form }
+import ./forms { Form, Hole }
 import ./programs { Code, Program }
 import ./syntax { Python }
 
@@ -238,8 +238,9 @@ test "every other %, %= and // is division, even beside text" {
   }
 }
 
-fn expect_models_concepts(catalog: Catalog, code: Code) {
-  program = Program(code)
+fn expect_models_concepts(catalog: Catalog, code: Code) { expect_concepts(catalog, Program(code)) }
+
+fn expect_concepts(catalog: Catalog, program: Program) {
   found = catalog.recognize(Python.parse(program.source)).map(seen => "{seen.concept}:{seen.line}")
   expected = program.first_lines.map((concept, line) => "{concept}:{line}")
   expect "{program.source} has {found.sorted()}" == "{program.source} has {expected.sorted()}"
@@ -298,5 +299,15 @@ test "a drawn program has the model's concepts, at the model's lines" (seed: u64
       catalog,
       programs.placed_in(:item, 1, programs.draw(edit rng, :index, depth)),
     )
+  }
+}
+
+test "how a program is laid out changes none of its concepts" (seed: u64) {
+  catalog = Catalog.built_in(Python.kinds())
+  var rng = random.new(seed)
+  for depth in 1..=4 {
+    for hole in [Hole.statement, Hole.conditional] {
+      expect_concepts(catalog, Program(programs.draw(edit rng, hole, depth)).laid_out(edit rng))
+    }
   }
 }

@@ -56,6 +56,32 @@ pub fn Program.new(take code: Code) -> Program {
   Program { source, first_lines }
 }
 
+// Gives the same program, with its lines begun and ended in other ways that mean nothing to Python.
+pub fn Program.laid_out(self, edit rng: Rng) -> Program {
+  level = pick(edit rng, [" ", "  ", "\t"])
+  ending = pick(edit rng, ["\n", "\r\n", "\r"])
+  var source = pick(edit rng, ["", "\u{feff}"]), line_count = 0, moved_to = List<Int>()
+  for line in @source.lines() {
+    code = line.trim_start()
+    source.add("\x0c".repeat(rng.below(3)) + level.repeat((line.size - code.size) / 2))
+
+    // Python refuses a backslash after tabs, as inconsistent indentation.
+    if level != "\t" and not code.is_empty() and not code.starts_with("#") and rng.chance(0.2) {
+      source.add("\\{ending}")
+      line_count += 1
+    }
+
+    source.add("{code}{ending}")
+    line_count += 1
+    moved_to.push(line_count)
+  }
+
+  first_lines = Map.of_pairs(@first_lines.map((concept, line) => (concept, moved_to[line - 1])))
+  Program { source, first_lines }
+}
+
+fn pick(edit rng: Rng, choices: [Str]) -> Text { choices[rng.below(choices.size)] }
+
 fn Code.write(edit self, edit source: Text, indent: Str) {
   @line = source.count("\n") + 1
   pieces = @form.template.split('$').list()
