@@ -22,7 +22,6 @@
 - A combination is a concept of its own. Two loops side by side don't teach nested loops.
 - Comments and a file's own docstring have no concepts, so a solution can state its task there.
 - Syntax counts wherever it's written, even in a `case` or in code that would never run, but not inside a type annotation.
-- An `elif` is known by lining up with its `if`, so a form feed at the start of just one of those lines makes it an `else` with a nested `if`.
 - `skip` reports a lesson that's overloaded anyway only if skipping adds to it. A concept that's lost or moved isn't itself a problem, and doesn't change the exit code.
 - A plan keeps its lessons in the workshop's order, and prefers the lesson that introduces a concept to a later one that also shows it.
 - A plan includes an exercise's own lesson only if that's necessary. Exercises that are ready at the same point keep the workshop's order, and one that's named twice is set once.

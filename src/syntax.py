@@ -9,6 +9,7 @@ The tree is the ast module's, except where that would make one idea look like an
 - A comprehension has is_async only if it is async, since a pattern can't tell 0 from 1.
 """
 import ast
+import tokenize
 import warnings
 
 from stet import InvalidPython, Kind, Node, Tree
@@ -36,6 +37,7 @@ DOCUMENTED = (ast.Module, ast.ClassDef, ast.FunctionDef, ast.AsyncFunctionDef)
 def parse(source):
     try:
         module = ast.parse(source)
+        lines = decode(source).split("\n")
     except SyntaxError as error:
         raise InvalidPython(error.lineno or None, error.msg)
     except ValueError as error:
@@ -50,10 +52,18 @@ def parse(source):
         value, parent_line, parent, field, position = pending.pop()
         line = getattr(value, "lineno", parent_line)
         if isinstance(value, ast.AST):
-            below = [(child, line, len(nodes), name, at) for name, at, child in children(value)]
+            below = [(child, line, len(nodes), name, at) for name, at, child in children(value, lines)]
             pending.extend(reversed(below))
         nodes.append(Node(label(value, field), line, parent, field, position))
     return Tree(nodes)
+
+
+def decode(source):
+    """Returns the text that the parser saw, which may have bytes in its comments that aren't text."""
+    lines = [line + b"\n" for line in source.splitlines()]
+    readable = (line.decode(errors="replace").encode() for line in lines)
+    encoding, _ = tokenize.detect_encoding(readable.__next__)
+    return b"".join(lines).decode(encoding, errors="replace")
 
 
 def label(value, field):
@@ -64,7 +74,7 @@ def label(value, field):
     return type(value).__name__
 
 
-def children(node):
+def children(node, lines):
     """Yields the field, the position in it and the value of each thing that a node holds."""
     for field, held in ast.iter_fields(node):
         if held is None and not (isinstance(node, ast.Constant) and field == "value"):
@@ -74,7 +84,7 @@ def children(node):
                 continue
             if field == "is_async" and not child:
                 continue
-            name = "elif" if field == "orelse" and is_elif(node, child) else field
+            name = "elif" if field == "orelse" and is_elif(child, lines) else field
             replacement = stand_in(node, field, position, child)
             if replacement is not None:
                 replacement.lineno = child.lineno
@@ -82,9 +92,9 @@ def children(node):
             yield name, position, child
 
 
-def is_elif(parent, child):
-    # An if inside an else block has to be indented, so only an elif lines up with its parent.
-    return isinstance(parent, ast.If) and isinstance(child, ast.If) and child.col_offset == parent.col_offset
+def is_elif(node, lines):
+    # The ast module gives an elif the same tree as an if inside an else. Either word begins its line.
+    return isinstance(node, ast.If) and lines[node.lineno - 1].lstrip().startswith("elif")
 
 
 def stand_in(parent, field, position, child):

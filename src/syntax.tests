@@ -37,6 +37,15 @@ test "a file is read in the encoding that it declares" {
   expect dump(`x = "\ud800 \d"`).ends_with("value=str")
 }
 
+test "an elif is found whatever the file's encoding, and whatever bytes its comments have" {
+  chain = "\nif a: pass\nelif b: pass"
+  for opening in ["#", "# coding: latin-1 ", "\n# coding: cp1252\n#", "\u{feff}#"] {
+    expect dump(concat([opening, [0x85, 0x0c, 0xe9], chain])).contains("elif=If")
+  }
+
+  expect dump("\n# coding: utf-7\nif a: pass+AAo-elif b: pass").contains("elif=If")
+}
+
 test "source that Python refuses is a failure" {
   expect Python.parse("x = 1\nfor\n") fails InvalidPython { line: 2, .. }
   expect Python.parse([0x78, 0xff]) fails InvalidPython { .. }
