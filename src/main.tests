@@ -142,6 +142,14 @@ test "a file that's missing or isn't Python is refused" with scenarios {
   })
 }
 
+test "a null character is refused, even where the file's encoding hides it" with scenarios {
+  with_workshop(() => {
+    write_file("w/last.py", "# coding: utf-7\n#+AAA-\nwhile a: b\n")
+    expect run_command("plan w last")
+      == refused("last.py: source code string cannot contain null bytes")
+  })
+}
+
 // A notebook is JSON, which Python reads as one dictionary, with the code inside its strings.
 fn notebook(code: Str) -> Text {
   cell = `{"cell_type": "code", "execution_count": null, "source": ["CODE"]}`.replace("CODE", code)
