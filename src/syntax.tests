@@ -1,4 +1,5 @@
 // These tests call the real Python, in its sandbox.
+import codec
 
 // Lists the field and the label of each node below the root, in the tree's order.
 fn dump(source: [u8]) -> Text {
@@ -53,6 +54,23 @@ test "source that Python refuses is a failure" {
   expect Python.parse("# coding: runes\n") fails InvalidPython { .. }
   expect Python.parse("-".repeat(100_000) + "1") fails InvalidPython { .. }
   expect Python.parse("1" + "+1".repeat(100_000)) fails InvalidPython { .. }
+}
+
+test "no character hides the code after it, however it's encoded" {
+  code = u8(each(0..256))
+  for (encoding, encoded) in [
+    ("latin-1", concat([[code]])),
+    ("unicode_escape", concat([`\x`, code.hex(2)])),
+    ("raw_unicode_escape", concat([`\u`, code.hex(4)])),
+    ("utf-7", concat(["+", codec.base64([0, code]).trim_suffix("="), "-"])),
+  ] {
+    source = concat(["# coding: {encoding}\n#", encoded, "#\npass"])
+    if code == 0 {
+      expect Python.parse(source) fails InvalidPython { .. }
+    } else {
+      expect dump(source) == "body=Pass"
+    }
+  }
 }
 
 test "a long chain of operators is read" {
