@@ -37,13 +37,19 @@ DOCUMENTED = (ast.Module, ast.ClassDef, ast.FunctionDef, ast.AsyncFunctionDef)
 def parse(source):
     try:
         module = ast.parse(source)
-        lines = decode(source).split("\n")
+        text = decode(source)
     except SyntaxError as error:
         raise InvalidPython(error.lineno or None, error.msg)
     except ValueError as error:
         raise InvalidPython(None, str(error))
     except (RecursionError, MemoryError):  # The parser raises either one when its stack is full.
         raise InvalidPython(None, "too deeply nested or too large for Python's parser")
+
+    # The parser only refuses a null byte. One that comes of decoding ends the file there, quietly.
+    if "\0" in text:
+        raise InvalidPython(None, "source code string cannot contain null bytes")
+
+    lines = text.split("\n")
 
     # This keeps a stack of its own, since the parser allows more depth than a recursion would.
     nodes = []
