@@ -103,6 +103,50 @@ test "a workshop's own concepts are checked too" with scenarios {
   })
 }
 
+fn add_concept(pattern: Str) {
+  concept = `{"name": "own", "patterns": ["PATTERN"]}`.replace("PATTERN", pattern)
+  edit_manifest(`"lessons"`, `"concepts": [CONCEPT], "lessons"`.replace("CONCEPT", concept))
+}
+
+test "a pattern that could never match is refused, so that no exercise passes on it"
+    with scenarios {
+  with_workshop(() => {
+    for (pattern, reason) in [
+      ("Call(args=Constant(value='w'))", "the field value never holds 'w'"),
+      ("Call(func='print')", "the field func never holds 'print'"),
+      ("Call(func=Name(id=float))", "the field id never holds float"),
+      ("Call(func=Name(id='np.array'))", "the field id never holds 'np.array'"),
+      ("Attribute(attr='sum'|'linalg.solve')", "the field attr never holds 'linalg.solve'"),
+      ("Import(names='numpy')", "the field names never holds 'numpy'"),
+      ("For(body=Call)", "the field body never holds Call"),
+      ("Subscript(not slice=Tuple)", "the field slice never holds Tuple"),
+      ("arg(annotation contains Name)", "the field annotation never contains Name"),
+      ("Lambda(body contains Return)", "the field body never contains Return"),
+      ("Call(func[1]=_)", "the field func never has a position 1"),
+      ("Call(func=_(orelse=Pass))", "the field orelse never holds Pass"),
+      ("Assign(type_comment=_)", "the field type_comment never holds anything"),
+      ("Expression", "no code has Expression"),
+      ("'print '", "no code has 'print '"),
+    ] {
+      add_concept(pattern)
+      expect run_command("check w") == refused("workshop.json: concept own: {reason}, in {pattern}")
+    }
+  })
+}
+
+test "a pattern for None in a case, or for a name such as µ, finds it" with scenarios {
+  with_workshop(() => {
+    for (pattern, code) in [
+      ("MatchSingleton(value=None)", "match a:\n  case None: b"),
+      ("Name(id='\u{b5}')", "a = 1\n\u{b5} = 2"),
+    ] {
+      add_concept(pattern)
+      write_file("w/last.py", code)
+      expect run_command("check w").stdout.contains("last.py:2: exercise last needs own,")
+    }
+  })
+}
+
 test "a mistake in workshop.json is refused" with scenarios {
   with_workshop(() => {
     for (from, to, message) in [
