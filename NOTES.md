@@ -28,5 +28,6 @@
 - A plan may include a lesson that the whole workshop already overloads, but never adds to it. It says so, and still exits with 0.
 - No two lessons may share a name, nor two exercises, nor two concepts, including the built-in ones. A name can't be blank or have control characters.
 - A name on the command line has to match exactly, in letter case and spaces too. One that begins with `-` goes after `--`.
-- An unknown field in workshop.json is refused, and so is an unknown concept, lesson or exercise, or an unknown kind of node or field in a pattern.
+- An unknown field in workshop.json is refused, and so is an unknown concept, lesson or exercise, or an unknown kind of node or field in a pattern. One impossible part is enough for a pattern to be refused, even after `|` or `not`.
+- A name in a pattern is respelled as Python respells names, so the micro sign and the Greek µ are the same.
 - A workshop's files have to be inside its folder, even through links. They're plain Python, so IPython's `%` commands aren't supported. The first file that's a notebook, or can't be read or parsed, stops the command.

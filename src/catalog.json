@@ -11,7 +11,7 @@
   {"name": "percent-format", "about": "'%.2f' % x", "patterns": ["BinOp(op=Mod, left=Constant(value=str|bytes))", "BinOp(op=Mod, left=JoinedStr)"]},
   {"name": "bytes", "about": "b'abc'", "patterns": ["Constant(value=bytes)"]},
   {"name": "boolean", "about": "True and False", "patterns": ["Constant|MatchSingleton(value=bool)"]},
-  {"name": "none", "about": "None", "patterns": ["Constant(value=None)", "MatchSingleton(not value=_)"]},
+  {"name": "none", "about": "None", "patterns": ["Constant|MatchSingleton(value=None)"]},
   {"name": "ellipsis", "about": "...", "patterns": ["Constant(value=ellipsis)"]},
   {"name": "arithmetic", "about": "+, -, *, / and **", "patterns": ["Add|Sub|Mult|Div|Pow", "UnaryOp(op=UAdd|USub, not operand=Constant)"]},
   {"name": "integer-division", "about": "// and %", "patterns": ["FloorDiv", "AugAssign(op=Mod)", "BinOp(op=Mod, not left=Constant(value=str|bytes), not left=JoinedStr)"]},

@@ -35,11 +35,17 @@ pub fn Catalog.built_in(kinds: [Kind]) -> Catalog {
 }
 
 fn compile(definition: Definition, kinds: [Kind]) -> Entry {
-  parsed = definition.patterns.map(text => patterns.parse(text, kinds) catch e {
-    fail InvalidConcept {
-      name: definition.name,
-      reason: "{e.message}, at column {e.column} of {text}",
+  name = definition.name
+  parsed = definition.patterns.map(text => {
+    pattern = patterns.parse(text, kinds) catch e {
+      fail InvalidConcept { name, reason: "{e.message}, at column {e.column} of {text}" }
     }
+
+    pattern.check_possible(kinds) catch e {
+      fail InvalidConcept { name, reason: "{e.reason}, in {text}" }
+    }
+
+    pattern
   })
 
   Entry { definition, patterns: parsed }

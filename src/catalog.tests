@@ -319,12 +319,13 @@ fn is_accepted(pattern: Str, kinds: [Kind]) -> Bool {
 
 // This has the fields that no form fills.
 const other_code = """
+  'About.'
   import a.b, c
   from a.b import c
   from a import b
   @a
   async def f(a: b = c, *d, e=f, **g) -> h: a
-  class A(b=c): u'a'; lambda: (yield)
+  class A(b=c): a = u'a'
   with a as b: a
   async with a: a
   try: a
@@ -408,7 +409,7 @@ test "a pattern is accepted only if real code has that sort of thing in that fie
   for kind in kinds {
     for field in kind.fields {
       for sort in sorts {
-        written = sort.words().map(label => "{kind.label}({field}={label})")
+        written = sort.words().map(label => "{kind.label}({field.name}={label})")
         if not written.any(pattern => found.has(pattern)) {
           never_found.append(written.filter(pattern => is_accepted(pattern, kinds)))
         }

@@ -2,8 +2,11 @@
 //
 //     pattern   = ("_" | label {"|" label}) ["(" condition {"," condition} ")"]
 //     condition = ["not"] field ["[" position "]"] ("=" | "contains" ["anywhere"]) pattern
+part possible
+
 import scan
-import ./syntax { Kind, Node, Tree }
+import unicode
+import ./syntax { Field, Kind, Node, Tree }
 
 // With no labels, which is written `_`, a node may have any.
 pub type Pattern { labels: List<Text>, conditions: List<Condition> }
@@ -52,7 +55,9 @@ fn parse_label(edit input: scan.Scanner, kinds: [Kind]) -> Text {
   if input.eat_token("'") {
     name = input.eat_until('\'')
     input.expect_token("'")
-    return "'{name}'"
+
+    // Python respells names in this way, so its tree has the Greek letter for a micro sign.
+    return "'{unicode.nfkc(name)}'"
   }
 
   start = input.offset()
@@ -99,7 +104,7 @@ fn parse_field(edit input: scan.Scanner, labels: [Text], kinds: [Kind]) -> Text 
   field: Text = input.eat_word(word_letters)
   if field.is_empty() { fail input.error("expected a field") }
 
-  owners = kinds.filter(kind => kind.fields.has(field)).map(kind => kind.label)
+  owners = kinds.filter(kind => kind.fields.any(own => own.name == field)).map(kind => kind.label)
   if labels.first_where(label => not owners.has(label)) is some(label) {
     fail input.error_at(start, "{label} has no field called {field}")
   }
@@ -209,7 +214,7 @@ fn Condition.search_fields(self, tree: Tree) -> List<Bool> {
     invariant every above, node in tree.nodes {
       leads_to_match[above]
         == (@pattern.matches(tree, above)
-          or (@reach.looks_inside(node) and any child in max(at, 1)..tree.nodes.size {
+          or (@reach.looks_inside(node.label) and any child in max(at, 1)..tree.nodes.size {
             tree.nodes[child].parent == above and @reaches_match(tree, child)
           }))
     }
@@ -230,22 +235,22 @@ fn Condition.search_fields(self, tree: Tree) -> List<Bool> {
       is_found[node.parent] = true
     }
 
-    if @reach.looks_inside(tree.nodes[node.parent]) { leads_to_match[node.parent] = true }
+    if @reach.looks_inside(tree.nodes[node.parent].label) { leads_to_match[node.parent] = true }
   }
 
   is_found
 }
 
-fn Reach.looks_inside(self, node: Node) -> Bool {
+fn Reach.looks_inside(self, label: Str) -> Bool {
   match self {
     :child => false
-    :outside_definitions => not is_definition(node)
+    :outside_definitions => not is_definition(label)
     :anywhere => true
   }
 }
 
 // A plain `contains` doesn't look inside these. A loop in a function isn't nested in a loop that
 // only defines the function.
-fn is_definition(node: Node) -> Bool {
-  node.label is "FunctionDef" | "AsyncFunctionDef" | "Lambda" | "ClassDef"
+fn is_definition(label: Str) -> Bool {
+  label is "FunctionDef" | "AsyncFunctionDef" | "Lambda" | "ClassDef"
 }

@@ -9,28 +9,37 @@ The tree is the ast module's, except where that would make one idea look like an
 - A comprehension has is_async only if it is async, since a pattern can't tell 0 from 1.
 """
 import ast
+import re
 import tokenize
 import warnings
 
-from stet import InvalidPython, Kind, Node, Tree
+from stet import Field, InvalidPython, Kind, Node, Tree
 
 # What the parser has to say about style, such as an unknown escape, isn't this tool's business.
 warnings.simplefilter("ignore")
 
 
+# As in the ast module, the docstring of each of these is its rule of the grammar, which fields() reads.
 class Docstring(ast.AST):
+    """Docstring"""
+
     _fields = ()
 
 
 class Annotation(ast.AST):
+    """Annotation"""
+
     _fields = ()
 
 
 class Indexes(ast.AST):
+    """Indexes(expr* elts)"""
+
     _fields = ("elts",)
 
 
 CONSTANT_TYPES = ["int", "float", "complex", "str", "bytes", "bool", "None", "ellipsis"]
+PLAIN_SORTS = {"constant": CONSTANT_TYPES, "int": ["int"], "identifier": ["'name'"], "string": ["'name'"]}
 DOCUMENTED = (ast.Module, ast.ClassDef, ast.FunctionDef, ast.AsyncFunctionDef)
 
 
@@ -83,7 +92,7 @@ def label(value, field):
 def children(node, lines):
     """Yields the field, the position in it and the value of each thing that a node holds."""
     for field, held in ast.iter_fields(node):
-        if held is None and not (isinstance(node, ast.Constant) and field == "value"):
+        if held is None and not (isinstance(node, (ast.Constant, ast.MatchSingleton)) and field == "value"):
             continue
         for position, child in enumerate(held if isinstance(held, list) else [held]):
             if child is None and field == "kw_defaults":  # It only marks a parameter with no default.
@@ -116,12 +125,45 @@ def stand_in(parent, field, position, child):
 
 def kinds():
     found = [Kind(name, []) for name in CONSTANT_TYPES]
-    pending = [ast.AST]
-    while pending:
-        kind = pending.pop()
-        # Constant's subclasses are old names, such as Num, that no tree has.
-        subclasses = [] if kind is ast.Constant else kind.__subclasses__()
-        pending.extend(subclasses)
-        if not subclasses and not (kind.__doc__ or "").startswith("Deprecated"):
-            found.append(Kind(kind.__name__, [*kind._fields, *(["elif"] if kind is ast.If else [])]))
+    return found + [Kind(kind.__name__, list(fields(kind))) for kind in classes(ast.AST)]
+
+
+def classes(sort):
+    """Lists the classes of the nodes of one sort, such as ast.expr."""
+    # Constant's subclasses are old names, such as Num, that no tree has.
+    if sort is not ast.Constant and sort.__subclasses__():
+        return [kind for subclass in sort.__subclasses__() for kind in classes(subclass)]
+    return [] if sort.__doc__.startswith("Deprecated") else [sort]
+
+
+def fields(kind):
+    # A rule of the grammar looks like Return(expr? value).
+    for sort, marks, name in re.findall(r"(\w+)([?*]*) (\w+)", kind.__doc__):
+        yield Field(name, "*" in marks, labels(kind, name, sort))
+    if kind is ast.If:
+        yield Field("elif", False, ["If"])
+
+
+def labels(kind, field, sort):
+    """Lists the labels that children() can give for a field."""
+    if field in ("type_comment", "type_ignores"):  # The parser isn't asked for these.
+        return []
+    if field in ("annotation", "returns"):
+        return ["Annotation"]
+    if kind is ast.MatchSingleton:
+        return ["bool", "None"]
+    if (kind, field) == (ast.alias, "name"):
+        return ["'name'", "'dotted.name'", "'*'"]
+    if (kind, field) == (ast.ImportFrom, "module"):
+        return ["'name'", "'dotted.name'"]
+    if sort in PLAIN_SORTS:
+        return PLAIN_SORTS[sort]
+
+    found = [held.__name__ for held in classes(getattr(ast, sort))]
+    if field == "slice":
+        return ["Indexes" if name == "Tuple" else name for name in found]
+    if field == "body" and kind in DOCUMENTED:
+        return found + ["Docstring"]
+    if (kind, field) == (ast.Dict, "keys"):  # A ** has no key.
+        return found + ["None"]
     return found

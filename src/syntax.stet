@@ -14,7 +14,11 @@ pub data Node {
 pub data Tree { nodes: List<Node> } where every at in 1..nodes.size { nodes[at].parent < at }
 
 // A label that a tree can have, and the fields that go with it.
-pub data Kind { label: Text, fields: List<Text> }
+pub data Kind { label: Text, fields: List<Field> }
+
+// `labels` are those that Python's grammar allows in it. Among them, 'name' stands for any plain
+// name in quotes, and 'dotted.name' for any that has dots, as a module's may.
+pub data Field { name: Text, is_list: Bool, labels: List<Text> }
 
 pub data InvalidPython { line: Int?, message: Text }
 

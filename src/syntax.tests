@@ -78,7 +78,7 @@ test "a long chain of operators is read" {
 }
 
 test "the kinds are the labels that a tree can have" {
-  kinds = Map.of(Python.kinds(), kind => (kind.label, kind.fields))
+  kinds = Map.of(Python.kinds(), kind => (kind.label, kind.fields.map(field => field.name)))
   expect kinds["If"] == ["test", "body", "orelse", "elif"]
   expect ["Constant", "Docstring", "Indexes", "float"].all(label => kinds.has(label))
   expect not ["stmt", "Num", "Index"].any(label => kinds.has(label))
