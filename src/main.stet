@@ -41,6 +41,10 @@ fn run(options: Options) -> Report {
 fn give_up(message: Str) -> u8 { io.report(2, "taught: {system.unquoted_line(message)}") }
 
 fn main() -> u8 {
+  // It never skips a command that it could read.
+  claim cli.read called
+  claim after cli.read(_, _, _, _, _) returned _ { run called }
+
   // Unless it gives up, it prints the whole report and nothing else, and exits with its verdict.
   claim if run called and result != 2 {
     any run(_) returned report {
