@@ -1,12 +1,8 @@
 # Notes
 
 ## Open questions about the spec
-- **How much is "too much" for one lesson?** The spec gives no number. It's more than 6 new concepts, unless the instructor sets another limit.
-- **Which lessons are "necessary"?** Any example teaches all that it shows, so one late lesson could stand in for a whole workshop, and swamp its learners. A lesson is therefore necessary if leaving it out would leave a wanted exercise with an untaught concept, or would overload a later lesson. No lesson of a proposed course can be left out, but another choice of lessons may be shorter.
 - **Should a notebook be refused under another name?** It's known only by `.ipynb` on the name that workshop.json lists, since files with other names are to be read as Python. So a notebook that's listed as `intro.json`, or through a link called `intro.py`, is read as one dictionary, and can pass despite rule 6. The alternative is to refuse any file that's a JSON object with `cells` and `nbformat`, whatever it's called.
 - **Should repeating or joining text teach arithmetic?** Every `+` and `*` is arithmetic, so a lesson that shows `print('-' * 20)` lets an exercise use `a ** 2 / b`. The alternative is a concept of its own where one side is text in quotes, as for `%`.
-- **Should a module's function teach method calls?** Any call of a name after a dot is a method-call, so a lesson that shows `np.zeros(n)` lets an exercise use `items.append(x)`. The alternative is to leave out names that the same file imports.
-- **Should a decorator be reported at its own line?** It's reported at the `def` or `class` below it, since a concept's line is where its pattern's outermost node begins. The alternative is to let a pattern mark the part to report.
 
 ## Rules that must always hold
 1. A concept counts as taught only when a lesson's example shows it, or it's declared as prior knowledge. A model solution teaches nothing.
@@ -21,11 +17,15 @@
 
 ## Other rules
 - A lesson's exercises come after all of its examples, so they may use what it introduces.
-- A concept is reported once for each exercise, at the first line that has it. For a combination, an `else` or an `elif`, that's where the enclosing statement begins, and an `elif` encloses what follows it. For an operator, it's where the expression begins, and for a decorator, a docstring, or a default or starred parameter, it's the line of the `def`, `lambda` or `class`. For a comprehension's `if` or an f-string's format spec, it's where the comprehension or the f-string begins.
+- A lesson introduces too much if it has more than 6 new concepts, unless the instructor sets another limit.
+- A concept is reported once for each exercise, at the first line that has it. For a combination, an `else` or an `elif`, that's where the enclosing statement begins, and an `elif` encloses what follows it. For an operator, it's where the expression begins, and for a docstring, or a default or starred parameter, it's the line of the `def`, `lambda` or `class`. For a comprehension's `if` or an f-string's format spec, it's where the comprehension or the f-string begins.
+- A decorator is reported at its `def` or `class`, and not at its own line.
+- Any call of a name after a dot is a `method-call`, even `np.zeros(n)`, since it's one form of syntax to a learner.
 - A combination is a concept of its own. Two loops side by side don't teach nested loops.
 - Comments and a file's own docstring have no concepts, so a solution can state its task there.
 - Syntax counts wherever it's written, even in a `case` or in code that would never run, but not inside a type annotation.
 - `skip` reports a lesson that's overloaded anyway only if skipping adds to it. A concept that's lost or moved isn't itself a problem, and doesn't change the exit code.
+- A lesson is necessary if leaving it out would leave a wanted exercise with an untaught concept, or would overload a later lesson. No lesson of a proposed course can be left out, but another choice of lessons may be shorter.
 - A plan keeps its lessons in the workshop's order, and prefers the lesson that introduces a concept to a later one that also shows it.
 - A plan includes an exercise's own lesson only if that's necessary. Exercises that are ready at the same point keep the workshop's order, and one that's named twice is set once.
 - A plan may include a lesson that the whole workshop already overloads, but never adds to it. It says so, and still exits with 0.
