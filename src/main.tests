@@ -239,6 +239,38 @@ test "no command passes on a notebook, wherever it's listed and however it's spe
   })
 }
 
+test "a notebook is refused under another name" with scenarios {
+  with_workshop(() => {
+    write_file("w/tail.json", notebook("for a in b[1:]: print(a)"))
+    write_file(
+      "w/workshop.json",
+      `{"prior_knowledge": ["number", "string", "list", "dictionary"],`
+        + `"lessons": [{"name": "intro", "exercises": [{"name": "tail", "solution": "tail.json"}]}]}`,
+    )
+    expect run_command("check w") == refused_as_notebook("tail.json")
+
+    old_format =
+      `{"metadata": {}, "nbformat": 3, "worksheets": [{"cells": [{"input": ["x = 1"]}]}]}`
+    write_lesson("number assignment", "\u{feff}\n{old_format}\n\n", [("one", "x = 1\n")])
+    expect run_command("plan w one") == refused_as_notebook("example.py")
+  })
+}
+
+test "code that contains a notebook, and JSON that isn't one, are read as Python" with scenarios {
+  with_workshop(() => {
+    write_lesson("number string list", "", [
+      ("empty", `blank = {"cells": [], "nbformat": 4}`),
+      ("counts", `{"cells": 120, "about": {"nbformat": 4}}`),
+    ])
+    expect run_command("check w") == printed(1, [
+      "empty.py:1: exercise empty needs assignment, which no lesson teaches",
+      "empty.py:1: exercise empty needs dictionary, which no lesson teaches",
+      "counts.py:1: exercise counts needs dictionary, which no lesson teaches",
+      "3 early uses and 0 overloaded lessons.",
+    ])
+  })
+}
+
 test "a file with any other name has its code read" with scenarios {
   with_workshop(() => {
     file = each("a", "a.txt", "ipynb", "a_ipynb", "a.ipynb.py", "a.ipynb/b.py")
