@@ -1,0 +1,102 @@
+// These tests load a workshop with the real Python, from a simulated disk that can have links.
+import file_details
+import random { Rng }
+import system { FakeDisk }
+
+with Fs, Disk, FileInfo, FileControl = FakeDisk.new()
+
+fn write(path: Str, contents: [u8]) { Fs.write_file(path, contents) }
+
+fn link(at: Str, to: Str) {
+  file_details.make_symlink(system.any_path(to), system.any_path(at))
+}
+
+// Loads a workshop that lists only this file, and gives the reason if it's refused.
+fn refusal(file: Str, is_solution: Bool) -> Text? {
+  lesson = if is_solution {
+    LessonEntry { name: "a", exercises: [ExerciseEntry { name: "b", solution: file }] }
+  } else {
+    LessonEntry { name: "a", examples: [file] }
+  }
+
+  write("w/workshop.json", json.encode(Manifest { lessons: [lesson] }))
+  _ = load("w", none) catch e { return e.message }
+  none
+}
+
+fn pick(edit rng: Rng, choices: [Str]) -> Text { choices[rng.below(choices.size)] }
+
+// Python's json module, which Jupyter uses, writes NaN and half a surrogate pair, and reads them.
+fn draw_value(edit rng: Rng, depth: Int) -> Text {
+  if depth == 0 or rng.chance(0.4) {
+    return pick(edit rng, [
+      "4",
+      "-1.5e400",
+      "null",
+      "true",
+      "NaN",
+      "-Infinity",
+      `"nbformat"`,
+      `"é // \ud800 \u0000"`,
+      "[".repeat(150) + "]".repeat(150),
+    ])
+  }
+
+  if rng.chance(0.5) { return draw_object(edit rng, depth - 1, rng.chance(0.5)) }
+  "[{List.filled_by(rng.below(3), _ => draw_value(edit rng, 0)).join(", ")}]"
+}
+
+// A key may come twice.
+fn draw_object(edit rng: Rng, depth: Int, has_nbformat: Bool) -> Text {
+  var keys = List.filled_by(rng.below(4), _ => {
+    pick(edit rng, ["cells", "metadata", "nbformat_minor", "NBFORMAT", " nbformat", ""])
+  })
+
+  if has_nbformat { keys.push(pick(edit rng, ["nbformat", `nbf\u006frmat`])) }
+  rng.shuffle(edit keys)
+  gap = pick(edit rng, ["", " ", "\n ", "\r\n\t"])
+  members = keys.map(key => "\"{key}\"{gap}:{gap}{draw_value(edit rng, depth)}")
+  "\{{gap}{members.join(",{gap}")}{gap}}"
+}
+
+fn utf16(text: Str) -> List<u8> {
+  var encoded = List<u8>()
+  for letter in text.chars { encoded.put_le16(u16(Int(letter))) }
+  encoded
+}
+
+test "a notebook is refused whatever it's called, however it's reached and however it's written" (
+  seed: u64,
+  is_solution: Bool,
+) {
+  var rng = random.new(seed)
+  spaces: List<Str> = ["", "\n", " \t", "\r\n\r\n", "\x0c"]
+  text = pick(edit rng, spaces) + draw_object(edit rng, 2, true) + pick(edit rng, spaces)
+  file = pick(edit rng, ["a.py", "a.json", "a", "a.ipynb.py", "a.ipynb/b.txt"])
+  io.make_folders("w")
+  link("w/link.py", file)
+  for contents in [concat([text]), concat(["\u{feff}", text]), utf16("\u{feff}{text}")] {
+    write("w/{file}", contents)
+    for listed in ["{file}", "link.py"] {
+      expect refusal(listed, is_solution)
+        == "{listed}: a notebook can't be read, so put its code in a Python file"
+    }
+  }
+}
+
+test "a file is read as Python unless all of it is a notebook" (seed: u64, is_solution: Bool) {
+  var rng = random.new(seed)
+  write("w/a.json", draw_object(edit rng, 2, false))
+  expect refusal("a.json", is_solution) is none
+
+  notebook = draw_object(edit rng, 2, true)
+  for code in ["a = ?", "[?]", "(?)", "?,", "?\n?", "? // 2", "?\nprint(a)", "# A blank one\n?"] {
+    write("w/a.json", code.replace("?", notebook))
+    expect refusal("a.json", is_solution) is none
+  }
+
+  for code in [`"nbformat"`, `["nbformat"]`, `{'nbformat': 4}`, `{"nbformat": a[1:]}`, ""] {
+    write("w/a.json", code)
+    expect refusal("a.json", is_solution) is none
+  }
+}
