@@ -1,7 +1,6 @@
 # Notes
 
 ## Open questions about the spec
-- **Should a notebook be refused under another name?** It's known only by `.ipynb` on the name that workshop.json lists, since files with other names are to be read as Python. So a notebook that's listed as `intro.json`, or through a link called `intro.py`, is read as one dictionary, and can pass despite rule 6. The alternative is to refuse any file that's a JSON object with `cells` and `nbformat`, whatever it's called.
 - **Should repeating or joining text teach arithmetic?** Every `+` and `*` is arithmetic, so a lesson that shows `print('-' * 20)` lets an exercise use `a ** 2 / b`. The alternative is a concept of its own where one side is text in quotes, as for `%`.
 
 ## Rules that must always hold
@@ -10,7 +9,7 @@
 3. Each concept has at most one first introduction, and prior knowledge has none.
 4. A proposed course never sets an exercise before all its concepts are taught.
 5. A proposed course has every exercise that was asked for, and no lesson that it could do without.
-6. A workshop never passes on a file whose code wasn't read, or because a name was misspelled.
+6. A workshop never passes on a file whose code wasn't read, or because a name was misspelled. So it never passes on a notebook, whatever the file is called.
 7. The workshop's code is only read. It's never run or changed.
 8. Whether an index is a mask doesn't depend on the order of its parts, or on which axis it's in.
 9. Showing how to format text never teaches division, where that text is in quotes on the left of the `%`.
@@ -33,4 +32,5 @@
 - A name on the command line has to match exactly, in letter case and spaces too. One that begins with `-` goes after `--`.
 - An unknown field in workshop.json is refused, and so is an unknown concept, lesson or exercise, or an unknown kind of node or field in a pattern. One impossible part is enough for a pattern to be refused, even after `|` or `not`.
 - A name in a pattern is respelled as Python respells names, so the micro sign and the Greek µ are the same.
+- A notebook's JSON is read as Python's json module reads it, so it may have `NaN` or a repeated key.
 - A workshop's files have to be inside its folder, even through links, and a path can't have `..` in it, even if it stays inside. They're plain Python, so IPython's `%` commands aren't supported. The first file that's a notebook, or can't be read or parsed, stops the command.

@@ -9,6 +9,7 @@ The tree is the ast module's, except where that would make one idea look like an
 - A comprehension has is_async only if it is async, since a pattern can't tell 0 from 1.
 """
 import ast
+import json
 import re
 import tokenize
 import warnings
@@ -41,6 +42,16 @@ class Indexes(ast.AST):
 CONSTANT_TYPES = ["int", "float", "complex", "str", "bytes", "bool", "None", "ellipsis"]
 PLAIN_SORTS = {"constant": CONSTANT_TYPES, "int": ["int"], "identifier": ["'name'"], "string": ["'name'"]}
 DOCUMENTED = (ast.Module, ast.ClassDef, ast.FunctionDef, ast.AsyncFunctionDef)
+
+
+def is_notebook(source):
+    # Jupyter uses this module too, which unlike a strict parser accepts NaN and a repeated key.
+    text = source.decode(json.detect_encoding(source), errors="replace")
+    try:
+        value = json.loads(text.strip())
+    except (ValueError, RecursionError):  # What's too deep for this is too deep for parse().
+        return False
+    return isinstance(value, dict) and "nbformat" in value
 
 
 def parse(source):

@@ -23,6 +23,10 @@ pub data Field { name: Text, is_list: Bool, labels: List<Text> }
 pub data InvalidPython { line: Int?, message: Text }
 
 pub port Python {
+  // Says whether all of it is one JSON object with the key nbformat. `parse` would accept that as
+  // one dictionary, and never see the code in it.
+  is_notebook(source: [u8]) readonly -> Bool
+
   // It takes bytes, since a file may declare its own encoding.
   parse(source: [u8]) readonly -> Tree fails InvalidPython
 

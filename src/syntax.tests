@@ -84,6 +84,14 @@ test "the kinds are the labels that a tree can have" {
   expect not ["stmt", "Num", "Index"].any(label => kinds.has(label))
 }
 
+test "JSON that's too deep or too long to be known for a notebook can't be parsed either" {
+  for value in ["[".repeat(100_000) + "]".repeat(100_000), "1".repeat(5000)] {
+    source = `{"nbformat": ?}`.replace("?", value)
+    if not Python.is_notebook(source) { expect Python.parse(source) fails InvalidPython { .. } }
+  }
+}
+
 test "any bytes give a tree or a failure" (source: List<u8>) {
+  _ = Python.is_notebook(source)
   _ = Python.parse(source) catch _ { return }
 }

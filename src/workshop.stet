@@ -110,14 +110,11 @@ fn read_lesson(folder: Path, entry: LessonEntry, catalog: Catalog) -> Lesson {
 }
 
 fn read_concepts(folder: Path, file: Name, catalog: Catalog) -> List<Occurrence> {
-  // Python would accept a notebook's JSON as one dictionary, and never see the code in it.
-  if is_notebook(file) {
-    fail InvalidWorkshop {
-      message: "{file}: a notebook can't be read, so put its code in a Python file",
-    }
-  }
+  if has_notebook_name(file) { fail notebook_refusal(file) }
+  source = read_file(folder, file)
+  if Python.is_notebook(source) { fail notebook_refusal(file) }
 
-  tree = Python.parse(read_file(folder, file)) catch syntax.InvalidPython(e) {
+  tree = Python.parse(source) catch syntax.InvalidPython(e) {
     place = if e.line is some(line) { "{file}:{line}" } else { "{file}" }
     fail InvalidWorkshop { message: "{place}: {e.message}" }
   }
@@ -126,8 +123,12 @@ fn read_concepts(folder: Path, file: Name, catalog: Catalog) -> List<Occurrence>
     .map(found => Occurrence { concept: found.concept, file, line: found.line })
 }
 
+fn notebook_refusal(file: Str) -> InvalidWorkshop {
+  InvalidWorkshop { message: "{file}: a notebook can't be read, so put its code in a Python file" }
+}
+
 // A path may go on after the file's name, since a.ipynb/ and a.ipynb/. both open a.ipynb.
-fn is_notebook(file: Str) -> Bool {
+fn has_notebook_name(file: Str) -> Bool {
   name = file.split('/').filter(part => part != "" and part != ".").last() else return false
   name.lower_ascii().ends_with(".ipynb")
 }
