@@ -364,6 +364,64 @@ test "a % needs percent-format after text in quotes, and otherwise integer-divis
   })
 }
 
+test "a lesson that joins or repeats text doesn't teach arithmetic" with scenarios {
+  with_workshop(() => {
+    example = "print('-' * 20)\nprint(first + ' ' + last)\nprint(first + last + '!')\nline += '.'"
+    write_lesson("number string call update-assignment", example, [
+      ("area", "print(a ** 2 / b)"),
+      ("greet", "print('Dr ' + name)"),
+    ])
+    expect run_command("check w") == printed(1, [
+      "area.py:1: exercise area needs arithmetic, which no lesson teaches",
+      "1 early use and 0 overloaded lessons.",
+    ])
+  })
+}
+
+test "a + or * needs string-operator beside text, and otherwise arithmetic" with scenarios {
+  with_workshop(() => {
+    write_lesson("number string f-string percent-format call update-assignment", "", [
+      ("rule", "print('-' * (width - 2))"),
+      ("rows", "print('%d rows' % n + end)"),
+      ("label", `print(f'{n}: ' + (first + last))`),
+      ("names", "print(str(n) + unit)"),
+      ("grow", "line += 2 * '=' * n\ncount += 1"),
+      ("twice", "print(2 * n * '-')"),
+    ])
+    expect run_command("check w") == printed(1, [
+      "rule.py:1: exercise rule needs string-operator, which no lesson teaches",
+      "rule.py:1: exercise rule needs arithmetic, which no lesson teaches",
+      "rows.py:1: exercise rows needs string-operator, which no lesson teaches",
+      "label.py:1: exercise label needs string-operator, which no lesson teaches",
+      "names.py:1: exercise names needs arithmetic, which no lesson teaches",
+      "grow.py:1: exercise grow needs string-operator, which no lesson teaches",
+      "grow.py:2: exercise grow needs arithmetic, which no lesson teaches",
+      "twice.py:1: exercise twice needs string-operator, which no lesson teaches",
+      "twice.py:1: exercise twice needs arithmetic, which no lesson teaches",
+      "9 early uses and 0 overloaded lessons.",
+    ])
+  })
+}
+
+test "a lesson that multiplies numbers doesn't prepare for repeating text" with scenarios {
+  with_workshop(() => {
+    write_file("w/sums.py", "print(2 * 3 + 1)")
+    write_file("w/text.py", "print('ab' * 3)")
+    write_file("w/banner.py", "print('=' * 20 + title + '=' * 20)")
+    write_file(
+      "w/workshop.json",
+      `{"prior_knowledge": ["number", "string", "call"], "lessons": [`
+        + `{"name": "sums", "examples": ["sums.py"]}, {"name": "text", "examples": ["text.py"],`
+        + `"exercises": [{"name": "banner", "solution": "banner.py"}]}]}`,
+    )
+    expect run_command("plan w banner") == printed(0, [
+      "1. lesson text: string-operator",
+      "2. exercise banner",
+      "This takes 1 of 2 lessons.",
+    ])
+  })
+}
+
 test "an elif is told from an else with an if in it, even after a page break" with scenarios {
   with_workshop(() => {
     write_lesson("if", "\x0cif a: x\nelif b: y", [
@@ -466,7 +524,8 @@ test "concepts lists the catalog, and where a workshop first teaches each" with 
   with_workshop(() => {
     expect has_row(run_command("concepts"), "nested-loop a loop inside a loop")
     names = run_command("concepts").stdout.lines().filter_map(line => line.words().first())
-    expect names.join(" ").contains(" format-spec percent-format ")
+    expect names.join(" ").contains(" format-spec percent-format string-operator ")
+    expect has_row(run_command("concepts"), "string-operator 'a' + name and '-' * 20")
 
     edit_manifest(`"lessons"`, `"concepts": [{"name": "p", "patterns": ["'print'"]}], "lessons"`)
     listed = run_command("concepts w")
