@@ -1,4 +1,4 @@
-import random
+import random { Rng }
 import ./forms { Form, Hole }
 import ./programs { Code, Program }
 import ./syntax { Python }
@@ -22,6 +22,9 @@ const samples: List<(Text, Text)> = [
   (`f'{x}'`, "f-string"),
   (`f'{x:.2f}'`, "string f-string format-spec"),
   ("'%d' % a", "string percent-format"),
+  ("a + b", "arithmetic"),
+  ("a + b + c * 'd'", "string string-operator"),
+  ("a += b''", "update-assignment bytes string-operator"),
   ("a %= b", "update-assignment integer-division"),
   ("a % b @ c & d", "integer-division matrix-product bitwise-operator"),
   ("a < b", "comparison"),
@@ -238,6 +241,100 @@ test "every other %, %= and // is division, even beside text" {
   }
 }
 
+// What can stand beside a + or a *, and the concepts that it has by itself.
+table Operand   | source: Str           | is_text: Bool | has_string_operator: Bool | has_arithmetic: Bool {
+  name          | "a"                   | false         | false                     | false
+  number        | "2"                   | false         | false                     | false
+  converted     | "str(a)"              | false         | false                     | false
+  stripped      | "'a'.strip()"         | false         | false                     | false
+  sliced        | "'a'[1:]"             | false         | false                     | false
+  listed        | "['a']"               | false         | false                     | false
+  chosen        | "('a' if a else 'b')" | false         | false                     | false
+  remainder     | "(a % 'a')"           | false         | false                     | false
+  product       | "a * 2"               | false         | false                     | true
+  difference    | "(a + b - 'a')"       | false         | false                     | true
+  summed_inside | "f(a + b)"            | false         | false                     | true
+  joined_inside | "f(a + 'a')"          | false         | true                      | false
+  joined_layout | "('%d' + a) % b"      | false         | true                      | false
+  quoted        | "'a'"                 | true          | false                     | false
+  empty         | "u''"                 | true          | false                     | false
+  adjacent      | "r'a' '''b'''"        | true          | false                     | false
+  byte_text     | "Rb'a'"               | true          | false                     | false
+  f_string      | "f'\{a}'"             | true          | false                     | false
+  f_string_sum  | "f'\{a + b}'"         | true          | false                     | true
+  formatted     | "'%d' % a"            | true          | false                     | false
+  formatted_sum | "b'%d' % (a + b)"     | true          | false                     | true
+  repeated      | "2 * '-' * a"         | true          | true                      | false
+  repeated_sum  | "'-' * (a + b)"       | true          | true                      | true
+  repeated_late | "2 * a * '-'"         | true          | true                      | true
+}
+
+// An operator between these operands is one concept or the other, and leaves theirs alone.
+fn expect_text_rule(catalog: Catalog, source: Str, operands: [Operand]) {
+  has_text = operands.any(operand => operand.is_text)
+  found = catalog.recognize(Python.parse(source)).map(sighting => sighting.concept)
+  expect (source, found.has("string-operator"), found.has("arithmetic"))
+    == (
+      source,
+      has_text or operands.any(operand => operand.has_string_operator),
+      not has_text or operands.any(operand => operand.has_arithmetic),
+    )
+}
+
+test "a +, *, += or *= is string-operator if either side is text, and otherwise arithmetic" {
+  catalog = Catalog.built_in(Python.kinds())
+  sign = each("+", "*")
+  for right in Operand.all {
+    expect_text_rule(catalog, "a {sign}= {right.source}", [right])
+    for left in Operand.all {
+      expect_text_rule(catalog, "({left.source}) {sign} ({right.source})", [left, right])
+    }
+  }
+}
+
+fn draw_run(edit rng: Rng, parts: [Operand]) -> Text {
+  if parts.size == 1 { return parts[0].source }
+  middle = rng.between(1, parts.size - 1)
+  "({draw_run(edit rng, parts[..middle])} + {draw_run(edit rng, parts[middle..])})"
+}
+
+test "a run of + has the same concepts in any order, however it's bracketed" (
+  seed: u64,
+  first: Operand,
+  second: Operand,
+) {
+  catalog = Catalog.built_in(Python.kinds())
+  var rng = random.new(seed)
+  var parts = List.filled(rng.below(6), Operand.name) + [first, second]
+  for _ in 0..8 {
+    rng.shuffle(edit parts)
+    expect_text_rule(catalog, draw_run(edit rng, parts), parts)
+  }
+}
+
+test "text is seen from either end of a long run" {
+  catalog = Catalog.built_in(Python.kinds())
+  for source in ["''" + " + a".repeat(1500), "a + ".repeat(1500) + "''"] {
+    expect_text_rule(catalog, source, [:name, :quoted])
+  }
+}
+
+test "a workshop's own pattern sees an operator on text as it sees any other" {
+  (pattern, template, is_found) = each(
+    ("Add", "? + a", true),
+    ("Mult", "a * ?", true),
+    ("BinOp(op=Add, left=BinOp(op=Add))", "a + b + ?", true),
+    ("AugAssign(op=Add|Mult)", "a *= ?", true),
+    ("Assign(value contains Add)", "a = f(? + b)", true),
+    ("BinOp(not op=Add)", "? + a", false),
+    ("Expr(value contains bool)", "? + a", false),
+  )
+  catalog = Catalog([Definition { name: "own", patterns: [pattern] }], Python.kinds())
+  for operand in ["'a'", "2"] {
+    expect has_concept(catalog, template.replace("?", operand), "own") == is_found
+  }
+}
+
 fn expect_models_concepts(catalog: Catalog, code: Code) { expect_concepts(catalog, Program(code)) }
 
 fn expect_concepts(catalog: Catalog, program: Program) {
@@ -274,6 +371,9 @@ test "one form is nested in another as the model says, whatever stands between t
     (Form.list_of, 0, Form.generator),
     (Form.dictionary_of, 0, Form.set_of),
     (Form.dictionary_of, 1, Form.list_of),
+    (Form.add, 0, Form.text),
+    (Form.multiply, 1, Form.formatted),
+    (Form.update_add, 0, Form.byte_text),
     (Form.item, 1, Form.less),
     (Form.before_slice, 0, Form.inverted),
     (Form.before_slice, 0, Form.whole_slice),

@@ -48,7 +48,9 @@ pub table Form     | sort: Sort    | template: Str                        | conc
   assign_twice     | :statement    | "$t = $t = a"                        | "assignment"
   assign_hinted    | :statement    | "a: list[int] = $e"                  | "assignment type-hint"
   hint             | :statement    | "a: int | None"                      | "type-hint"
-  update_add       | :statement    | "a += $e"                            | "update-assignment arithmetic"
+  update_add       | :statement    | "a += $e"                            | "update-assignment"
+  update_multiply  | :statement    | "a *= $e"                            | "update-assignment"
+  update_subtract  | :statement    | "a -= $e"                            | "update-assignment arithmetic"
   update_modulo    | :statement    | "a %= $e"                            | "update-assignment integer-division"
   update_or        | :statement    | "a |= $e"                            | "update-assignment bitwise-operator"
   delete           | :statement    | "del a, (b, c), [d]"                 | "del"
@@ -130,9 +132,9 @@ pub table Form     | sort: Sort    | template: Str                        | conc
   named            | :expression   | "a := $e"                            | "assignment-expression"
   negated          | :expression   | "-$e"                                | ""
   positive         | :expression   | "+$e"                                | ""
-  add              | :expression   | "$e + $e"                            | "arithmetic"
+  add              | :expression   | "$e + $e"                            | ""
   subtract         | :expression   | "a - $e"                             | "arithmetic"
-  multiply         | :expression   | "$e * a"                             | "arithmetic"
+  multiply         | :expression   | "$e * $e"                            | ""
   divide           | :expression   | "a / b"                              | "arithmetic"
   power            | :expression   | "a ** b"                             | "arithmetic"
   floor_divide     | :expression   | "$e // a"                            | "integer-division"

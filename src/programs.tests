@@ -52,7 +52,7 @@ pub fn Program.new(take code: Code) -> Program {
 
   statement.write(edit source, "")
   var first_lines = Map<Text, Int>()
-  statement.note_concepts(edit first_lines)
+  statement.note_concepts(edit first_lines, false)
   Program { source, first_lines }
 }
 
@@ -99,10 +99,12 @@ fn Code.write(edit self, edit source: Text, indent: Str) {
   }
 }
 
-fn Code.note_concepts(self, edit first_lines: Map<Text, Int>) {
+// `is_joined_to_text` says that it's in a run of + that has text among its parts.
+fn Code.note_concepts(self, edit first_lines: Map<Text, Int>, is_joined_to_text: Bool) {
+  joins_text = @form == :add and (is_joined_to_text or @is_text())
   for concept in @form.concepts.words().list()
       + @statement_combinations()
-      + @expression_combinations() {
+      + @expression_combinations(joins_text) {
     first_lines[concept] = min(@line, first_lines.get(concept) else @line)
   }
 
@@ -114,7 +116,7 @@ fn Code.note_concepts(self, edit first_lines: Map<Text, Int>) {
       min(definition.line, first_lines.get("decorator") else definition.line)
   }
 
-  for part in @parts { part.note_concepts(edit first_lines) }
+  for part in @parts { part.note_concepts(edit first_lines, joins_text) }
 }
 
 // It has one of these concepts, and not just inside a function or a class that it defines.
@@ -155,13 +157,16 @@ fn Code.statement_combinations(self) -> List<Str> {
   found
 }
 
-fn Code.expression_combinations(self) -> List<Str> {
+fn Code.expression_combinations(self, joins_text: Bool) -> List<Str> {
   first = (@parts.first() else return []).form
   makers = ["comprehension", "generator-expression"]
   match @form {
     // A sign on a constant is part of how it's written.
     :negated | :positive if not is_constant(first) => ["arithmetic"]
-    :percent if first is :text | :byte_text or first.has("f-string") => ["percent-format"]
+    :add if joins_text => ["string-operator"]
+    :multiply | :update_add | :update_multiply if @has_text_side() => ["string-operator"]
+    :add | :multiply | :update_add | :update_multiply => ["arithmetic"]
+    :percent if is_quoted(first) => ["percent-format"]
     :percent => ["integer-division"]
     :call if first == :attribute => ["method-call"]
     :call if first == :range_name => ["range"]
@@ -175,6 +180,18 @@ fn Code.expression_combinations(self) -> List<Str> {
     else => []
   }
 }
+
+fn is_quoted(form: Form) -> Bool { form is :text | :byte_text or form.has("f-string") }
+
+fn Code.is_text(self) -> Bool {
+  match @form {
+    :percent => is_quoted(@parts[0].form)
+    :add | :multiply => @has_text_side()
+    else => is_quoted(@form)
+  }
+}
+
+fn Code.has_text_side(self) -> Bool { @parts.any(side => side.is_text()) }
 
 fn is_constant(form: Form) -> Bool {
   form is :integer | :fraction | :imaginary | :text | :byte_text | :truth | :nothing | :dots
