@@ -1,7 +1,7 @@
 # Notes
 
 ## Open questions about the spec
-- **Should repeating or joining text teach arithmetic?** Every `+` and `*` is arithmetic, so a lesson that shows `print('-' * 20)` lets an exercise use `a ** 2 / b`. The alternative is a concept of its own where one side is text in quotes, as for `%`.
+- **Should joining or repeating a list teach arithmetic?** Only text has a concept for that, and every other operator is to count as before. So a lesson that shows only `[0] * n` lets an exercise use `a ** 2 / b`. The alternative is a concept like `string-operator` where one side is a list or a tuple that's written out.
 
 ## Rules that must always hold
 1. A concept counts as taught only when a lesson's example shows it, or it's declared as prior knowledge. A model solution teaches nothing.
@@ -13,6 +13,8 @@
 7. The workshop's code is only read. It's never run or changed.
 8. Whether an index is a mask doesn't depend on the order of its parts, or on which axis it's in.
 9. Showing how to format text never teaches division, where that text is in quotes on the left of the `%`.
+10. A `+` or `*` with text on either side never teaches arithmetic, and arithmetic never teaches it.
+11. The order and bracketing of a run of `+` don't change which concepts it has.
 
 ## Other rules
 - A lesson's exercises come after all of its examples, so they may use what it introduces.

@@ -9,11 +9,12 @@
   {"name": "f-string", "about": "f'{x}'", "patterns": ["JoinedStr"]},
   {"name": "format-spec", "about": "f'{x:.2f}'", "patterns": ["FormattedValue(format_spec=_)"]},
   {"name": "percent-format", "about": "'%.2f' % x", "patterns": ["BinOp(op=Mod, left=Constant(value=str|bytes))", "BinOp(op=Mod, left=JoinedStr)"]},
+  {"name": "string-operator", "about": "'a' + name and '-' * 20", "patterns": ["BinOp|AugAssign(on_text=_)"]},
   {"name": "bytes", "about": "b'abc'", "patterns": ["Constant(value=bytes)"]},
   {"name": "boolean", "about": "True and False", "patterns": ["Constant|MatchSingleton(value=bool)"]},
   {"name": "none", "about": "None", "patterns": ["Constant|MatchSingleton(value=None)"]},
   {"name": "ellipsis", "about": "...", "patterns": ["Constant(value=ellipsis)"]},
-  {"name": "arithmetic", "about": "+, -, *, / and **", "patterns": ["Add|Sub|Mult|Div|Pow", "UnaryOp(op=UAdd|USub, not operand=Constant)"]},
+  {"name": "arithmetic", "about": "+, -, *, / and **", "patterns": ["BinOp|AugAssign(op=Add|Sub|Mult|Div|Pow, not on_text=_)", "UnaryOp(op=UAdd|USub, not operand=Constant)"]},
   {"name": "integer-division", "about": "// and %", "patterns": ["FloorDiv", "AugAssign(op=Mod)", "BinOp(op=Mod, not left=Constant(value=str|bytes), not left=JoinedStr)"]},
   {"name": "matrix-product", "about": "a @ b", "patterns": ["MatMult"]},
   {"name": "bitwise-operator", "about": "&, |, ^, ~, << and >>", "patterns": ["BitAnd|BitOr|BitXor|Invert|LShift|RShift"]},

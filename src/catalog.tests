@@ -485,6 +485,7 @@ const sorts: List<Text> = [
   "Docstring",
   "Annotation",
   "Indexes",
+  "Text",
   "Module",
   "keyword",
   "arg",

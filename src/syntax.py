@@ -7,6 +7,7 @@ The tree is the ast module's, except where that would make one idea look like an
 - The indexes in table[1, 2] are Indexes, and not a Tuple.
 - An elif is in the field elif of its If, and not in orelse.
 - A comprehension has is_async only if it is async, since a pattern can't tell 0 from 1.
+- A BinOp or an AugAssign that joins or repeats text also has the field on_text, which holds a Text.
 """
 import ast
 import json
@@ -39,9 +40,16 @@ class Indexes(ast.AST):
     _fields = ("elts",)
 
 
+class Text(ast.AST):
+    """Text"""
+
+    _fields = ()
+
+
 CONSTANT_TYPES = ["int", "float", "complex", "str", "bytes", "bool", "None", "ellipsis"]
 PLAIN_SORTS = {"constant": CONSTANT_TYPES, "int": ["int"], "identifier": ["'name'"], "string": ["'name'"]}
 DOCUMENTED = (ast.Module, ast.ClassDef, ast.FunctionDef, ast.AsyncFunctionDef)
+OPERATIONS = (ast.BinOp, ast.AugAssign)
 
 
 def is_notebook(source):
@@ -73,6 +81,7 @@ def parse(source):
 
     # This keeps a stack of its own, since the parser allows more depth than a recursion would.
     nodes = []
+    sums_and_products = {}  # Each one's index in nodes.
     pending = [(module, 1, 0, "", 0)]
     while pending:
         value, parent_line, parent, field, position = pending.pop()
@@ -80,7 +89,12 @@ def parse(source):
         if isinstance(value, ast.AST):
             below = [(child, line, len(nodes), name, at) for name, at, child in children(value, lines)]
             pending.extend(reversed(below))
+            if isinstance(value, OPERATIONS) and isinstance(value.op, (ast.Add, ast.Mult)):
+                sums_and_products[value] = len(nodes)
         nodes.append(Node(label(value, field), line, parent, field, position))
+
+    for operation in on_text(sums_and_products):
+        nodes.append(Node("Text", operation.lineno, sums_and_products[operation], "on_text", 0))
     return Tree(nodes)
 
 
@@ -134,6 +148,39 @@ def stand_in(parent, field, position, child):
     return None
 
 
+def on_text(operations):
+    """Lists those of these +, *, += and *= that work on text. Each has to come before its sides."""
+    found = set()
+    for operation in reversed(operations):
+        if any(side in found or is_quoted(side) or is_percent_format(side) for side in sides(operation)):
+            found.add(operation)
+
+    # If a run of + has text among its parts, its outermost + has been found. The rest follow it.
+    for operation in operations:
+        if operation in found and is_binary(operation, ast.Add):
+            found.update(side for side in sides(operation) if is_binary(side, ast.Add))
+    return [operation for operation in operations if operation in found]
+
+
+def sides(operation):
+    # The target of a += or a *= is never text.
+    return [operation.left, operation.right] if isinstance(operation, ast.BinOp) else [operation.value]
+
+
+def is_binary(node, operator):
+    return isinstance(node, ast.BinOp) and isinstance(node.op, operator)
+
+
+def is_quoted(node):
+    if isinstance(node, ast.Constant):
+        return isinstance(node.value, (str, bytes))
+    return isinstance(node, ast.JoinedStr)
+
+
+def is_percent_format(node):
+    return is_binary(node, ast.Mod) and is_quoted(node.left)
+
+
 def kinds():
     found = [Kind(name, []) for name in CONSTANT_TYPES]
     return found + [Kind(kind.__name__, list(fields(kind))) for kind in classes(ast.AST)]
@@ -153,6 +200,8 @@ def fields(kind):
         yield Field(name, "*" in marks, labels(kind, name, sort))
     if kind is ast.If:
         yield Field("elif", False, ["If"])
+    if kind in OPERATIONS:
+        yield Field("on_text", False, ["Text"])
 
 
 def labels(kind, field, sort):

@@ -9,7 +9,7 @@ fn dump(source: [u8]) -> Text {
 test "a tree has the ast module's classes and fields, with names and the types of constants" {
   expect dump("x = None") == "body=Assign targets=Name id='x' ctx=Store value=Constant value=None"
   expect dump("'a' + 1.5")
-    == "body=Expr value=BinOp left=Constant value=str op=Add right=Constant value=float"
+    == "body=Expr value=BinOp left=Constant value=str op=Add right=Constant value=float on_text=Text"
   expect dump("") == ""
 }
 
@@ -28,6 +28,7 @@ test "what only looks like another idea has a label or a field of its own" {
   expect dump("'About.'\n'text'") == "body=Docstring body=Expr value=Constant value=str"
   expect dump("x: list[int]").contains("annotation=Annotation simple=")
   expect dump("a[1, 2]").contains("slice=Indexes elts=Constant")
+  expect dump("a *= 'b'").contains("on_text=Text") and not dump("a *= b").contains("on_text")
   expect dump("if a: pass\nelif b: pass").contains("elif=If")
   expect dump("if a: pass\nelse:\n  if b: pass").contains("orelse=If")
 }
