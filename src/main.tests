@@ -176,6 +176,15 @@ test "a mistake in workshop.json is refused" with scenarios {
   })
 }
 
+test "a path that has .. is refused for that, even if it stays inside" with scenarios {
+  with_workshop(() => {
+    write_file("w/lessons/b.py", "a = 2\n")
+    edit_manifest("lists.py", "lessons/../lists.py")
+    expect run_command("check w")
+      == refused("workshop.json: lessons/../lists.py: a path can't contain ..")
+  })
+}
+
 test "a file that's missing or isn't Python is refused" with scenarios {
   with_workshop(() => {
     expect run_command("check x") == refused("x/workshop.json: no such file or folder")
