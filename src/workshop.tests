@@ -100,3 +100,25 @@ test "a file is read as Python unless all of it is a notebook" (seed: u64, is_so
     expect refusal("a.json", is_solution) is none
   }
 }
+
+test "a path is refused for its .. just if that's one of its parts" {
+  parts: List<Str> = ["..", ".", "", "d", "...", "..a", "a..", "a.ipynb"]
+  start = each("", "/here/w/", "/elsewhere/")
+  for first in parts {
+    for second in parts {
+      for rest in ["", "/a.py"] {
+        file = "{start}{first}/{second}{rest}"
+        expect (file, refusal(file, false) == "workshop.json: {file}: a path can't contain ..")
+          == (file, first == ".." or second == "..")
+      }
+    }
+  }
+}
+
+test "a whole path is read if it's inside the folder, and otherwise refused for being outside" {
+  write("w/a.py", "")
+  write("w2/a.py", "")
+  expect refusal("/here/w/a.py", false) is none
+  expect refusal("/here/w2/a.py", false)
+    == "workshop.json: /here/w2/a.py isn't inside the workshop's folder"
+}
