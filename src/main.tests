@@ -163,7 +163,7 @@ test "a mistake in workshop.json is refused" with scenarios {
         `"a\nb"`,
         `"lessons[1].exercises[0].name": can't be blank or have control characters`,
       ),
-      ("tail.py", "../outside.py", "../outside.py isn't inside the workshop's folder"),
+      ("tail.py", "../outside.py", "../outside.py: a path can't contain .."),
       (
         `"lessons"`,
         `"concepts": [{"name": "a", "patterns": ["Call(fun=_)"]}], "lessons"`,

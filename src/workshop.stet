@@ -110,6 +110,7 @@ fn read_lesson(folder: Path, entry: LessonEntry, catalog: Catalog) -> Lesson {
 }
 
 fn read_concepts(folder: Path, file: Name, catalog: Catalog) -> List<Occurrence> {
+  if file.split('/').has("..") { fail invalid_manifest("{file}: a path can't contain ..") }
   if has_notebook_name(file) { fail notebook_refusal(file) }
   source = read_file(folder, file)
   if Python.is_notebook(source) { fail notebook_refusal(file) }
