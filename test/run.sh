@@ -35,7 +35,8 @@ code=0
 test "$code" = 2
 grep -qF 'taught: the output is incomplete' err
 
-# A link can't lead out of the workshop's folder.
+# A link can't lead out of the workshop's folder, and the refusal says that and nothing else.
 mv w/b.py outside.py
 ln -s ../outside.py w/b.py
 expect_exit 2 check w
+echo "taught: b.py leads outside the workshop's folder, through a link" | diff - err
