@@ -122,3 +122,42 @@ test "a whole path is read if it's inside the folder, and otherwise refused for 
   expect refusal("/here/w2/a.py", false)
     == "workshop.json: /here/w2/a.py isn't inside the workshop's folder"
 }
+
+const entries: List<Text> = ["d", "a.py", "one", "two", "three", "missing"]
+
+fn draw_path(edit rng: Rng, names: [Text]) -> Text {
+  List.filled_by(rng.between(1, 3), _ => names[rng.below(names.size)]).join("/")
+}
+
+// The runtime keeps a read inside the folder, so it's the judge of which links lead out.
+test "a file is said to lead outside just if its links do, and is otherwise read as usual" (
+  seed: u64,
+  is_solution: Bool,
+) {
+  var rng = random.new(seed)
+  for file in ["w/a.py", "w/d/a.py", "a.py", "w2/a.py"] { write(file, "") }
+  for at in ["w/one", "w/two", "w/d/one", "w/d/three"] {
+    start = pick(edit rng, ["", "", "", "../", "../w/", "/here/", "/here/w/", "/here/w2/"])
+    link(at, start + draw_path(edit rng, entries + ["..", ".."]))
+  }
+
+  folder: Path = "w"
+  for _ in 0..6 {
+    file = pick(edit rng, ["one", "two", "d/one", "d/three", draw_path(edit rng, entries)])
+    var expected: Text? = none
+    _ = io.read(folder.resolve_inside(file)) catch io.Error(e) {
+      expected = if e.reason == :denied { outside(file) } else { e.unquoted() }
+    }
+
+    expect refusal(file, is_solution) == expected
+  }
+}
+
+fn outside(file: Str) -> Text { "{file} leads outside the workshop's folder, through a link" }
+
+test "a file that's inside but may not be read isn't said to lead outside" {
+  write("w/a.py", "")
+  link("w/b.py", "a.py")
+  file_details.chmod("w/a.py", 0)
+  for file in ["a.py", "b.py"] { expect refusal(file, false) == "w/{file}: access is denied" }
+}

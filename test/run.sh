@@ -1,6 +1,7 @@
 #!/bin/sh
 # Runs the built program, $PROGRAM, on real files.
 set -eu
+cd -P .
 
 # Runs the program, saves what it prints in the files out and err, and checks its exit code.
 expect_exit() {
@@ -36,7 +37,35 @@ test "$code" = 2
 grep -qF 'taught: the output is incomplete' err
 
 # A link can't lead out of the workshop's folder, and the refusal says that and nothing else.
+expect_outside() {
+  expect_exit 2 check "$1"
+  echo "taught: $2 leads outside the workshop's folder, through a link" | diff - err
+}
+
+mkdir w/d beside
+ln -s w alias
+ln -s .. w/up
+ln -s ../../outside.py w/d/out.py
 mv w/b.py outside.py
-ln -s ../outside.py w/b.py
-expect_exit 2 check w
-echo "taught: b.py leads outside the workshop's folder, through a link" | diff - err
+cp outside.py w/d/in.py
+for target in ../outside.py ../missing.py ../w/d/in.py up/outside.py d/out.py \
+    "$PWD/outside.py" "$PWD/w/../outside.py" "$PWD/beside/../outside.py"; do
+  ln -sf "$target" w/b.py
+  for folder in w alias "$PWD/w" beside/../w; do expect_outside "$folder" b.py; done
+done
+
+# One that stays inside is followed.
+for target in d/in.py ./d/../d//in.py "$PWD/w/d/in.py" "$PWD/w/d/../d/in.py"; do
+  ln -sf "$target" w/b.py
+  for folder in w alias "$PWD/w" beside/../w; do expect_exit 1 check "$folder"; done
+done
+
+# It may spell the folder as the command line does.
+for folder in alias beside/../w; do
+  ln -sf "$PWD/$folder/d/in.py" w/b.py
+  expect_exit 1 check "$folder"
+done
+
+mv w/workshop.json outside.json
+ln -s ../outside.json w/workshop.json
+expect_outside w workshop.json
