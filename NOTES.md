@@ -35,4 +35,5 @@
 - An unknown field in workshop.json is refused, and so is an unknown concept, lesson or exercise, or an unknown kind of node or field in a pattern. One impossible part is enough for a pattern to be refused, even after `|` or `not`.
 - A name in a pattern is respelled as Python respells names, so the micro sign and the Greek µ are the same.
 - A notebook's JSON is read as Python's json module reads it, so it may have `NaN` or a repeated key.
-- A workshop's files have to be inside its folder, even through links, and a path can't have `..` in it, even if it stays inside. They're plain Python, so IPython's `%` commands aren't supported. The first file that's a notebook, or can't be read or parsed, stops the command.
+- A listed path can't have `..` as a part, even if it stays inside the folder, and that's the reason given even for a notebook. A link may have one, but leads outside if it leaves the folder at all, even to come back.
+- A workshop's files are plain Python, so IPython's `%` commands aren't supported. The first file that's a notebook, or can't be read or parsed, stops the command.

@@ -3,6 +3,7 @@ import io
 import json { Json }
 import ./catalog { Catalog, Definition }
 import ./course { Course, Exercise, Lesson, Occurrence }
+import ./links
 import ./names { Name }
 import ./pace { Limit }
 import ./syntax { Python }
@@ -139,5 +140,14 @@ fn read_file(folder: Path, file: Str) -> List<u8> {
     fail invalid_manifest("{file} isn't inside the workshop's folder")
   }
 
-  io.read(path) catch e { fail InvalidWorkshop { message: "{e.unquoted()}" } }
+  route = links.route(folder, file)
+  if route == :outside { fail link_refusal(file) }
+  io.read(path) catch e {
+    if route == :unsure and e.reason == :denied { fail link_refusal(file) }
+    fail InvalidWorkshop { message: "{e.unquoted()}" }
+  }
+}
+
+fn link_refusal(file: Str) -> InvalidWorkshop {
+  InvalidWorkshop { message: "{file} leads outside the workshop's folder, through a link" }
 }

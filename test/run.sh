@@ -66,6 +66,11 @@ for folder in alias beside/../w; do
   expect_exit 1 check "$folder"
 done
 
+# So only the runtime can judge this one, and its paragraph comes first, as README.md says.
+ln -sf "$PWD/beside/w/in.py" w/b.py
+expect_exit 2 check w
+test "$(tail -n 1 err)" = "taught: b.py leads outside the workshop's folder, through a link"
+
 mv w/workshop.json outside.json
 ln -s ../outside.json w/workshop.json
 expect_outside w workshop.json
