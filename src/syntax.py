@@ -15,7 +15,7 @@ import re
 import tokenize
 import warnings
 
-from stet import Field, InvalidPython, Kind, Node, Tree
+from stet import Binding, Field, FileNames, InvalidPython, Kind, Mention, Node, Tree
 
 # What the parser has to say about style, such as an unknown escape, isn't this tool's business.
 warnings.simplefilter("ignore")
@@ -50,6 +50,7 @@ CONSTANT_TYPES = ["int", "float", "complex", "str", "bytes", "bool", "None", "el
 PLAIN_SORTS = {"constant": CONSTANT_TYPES, "int": ["int"], "identifier": ["'name'"], "string": ["'name'"]}
 DOCUMENTED = (ast.Module, ast.ClassDef, ast.FunctionDef, ast.AsyncFunctionDef)
 OPERATIONS = (ast.BinOp, ast.AugAssign)
+ANNOTATION_FIELDS = ("annotation", "returns")
 
 
 def is_notebook(source):
@@ -138,7 +139,7 @@ def is_elif(node, lines):
 
 
 def stand_in(parent, field, position, child):
-    if field in ("annotation", "returns"):
+    if field in ANNOTATION_FIELDS:
         return Annotation()
     if field == "slice" and isinstance(child, ast.Tuple):
         return Indexes(child.elts)
@@ -181,6 +182,58 @@ def is_percent_format(node):
     return is_binary(node, ast.Mod) and is_quoted(node.left)
 
 
+def file_names(source):
+    module = ast.parse(source)
+    bound = [binding for node in ast.walk(module) for binding in bindings(node)]
+    return FileNames(by_line(bound), by_line(mentions(module)))
+
+
+def by_line(found):
+    return sorted(found, key=lambda each: each.line)
+
+
+def bindings(node):
+    if isinstance(node, ast.Import):
+        for alias in node.names:
+            top = alias.name.partition(".")[0]  # Without an as, import a.b binds only a.
+            yield Binding(alias.asname or top, alias.name if alias.asname else top, alias.lineno)
+    elif isinstance(node, ast.ImportFrom):
+        for alias in node.names:
+            origin = node.module if alias.name == "*" else f"{node.module}.{alias.name}"
+            yield Binding(alias.asname or alias.name, None if node.level else origin, alias.lineno)
+    elif name := defined_name(node):
+        yield Binding(name, None, node.lineno)
+
+
+def defined_name(node):
+    if isinstance(node, ast.Name):
+        return node.id if isinstance(node.ctx, ast.Store) else None
+    if isinstance(node, ast.arg):
+        return node.arg
+    if isinstance(node, ast.MatchMapping):
+        return node.rest
+
+    # This covers a def, a class, an except, a capture in a case and a type parameter.
+    name = getattr(node, "name", None)
+    return name if isinstance(name, str) and not isinstance(node, ast.alias) else None
+
+
+def mentions(module):
+    pending = [module]
+    while pending:
+        node = pending.pop()
+        after = []
+        while isinstance(node, ast.Attribute):
+            after.append(f".{node.attr}")
+            node = node.value
+        if isinstance(node, ast.Name) and isinstance(node.ctx, ast.Load):
+            yield Mention(node.id, "".join(reversed(after)), node.lineno)
+
+        annotations = [getattr(node, field, None) for field in ANNOTATION_FIELDS]
+        below = [child for child in ast.iter_child_nodes(node) if child not in annotations]
+        pending.extend(reversed(below))
+
+
 def kinds():
     found = [Kind(name, []) for name in CONSTANT_TYPES]
     return found + [Kind(kind.__name__, list(fields(kind))) for kind in classes(ast.AST)]
@@ -208,7 +261,7 @@ def labels(kind, field, sort):
     """Lists the labels that children() can give for a field."""
     if field in ("type_comment", "type_ignores"):  # The parser isn't asked for these.
         return []
-    if field in ("annotation", "returns"):
+    if field in ANNOTATION_FIELDS:
         return ["Annotation"]
     if kind is ast.MatchSingleton:
         return ["bool", "None"]

@@ -20,6 +20,17 @@ pub data Kind { label: Text, fields: List<Field> }
 // name in quotes, and 'dotted.name' for any that has dots, as a module's may.
 pub data Field { name: Text, is_list: Bool, labels: List<Text> }
 
+// A place where a file gives a name a meaning. `origin` is what an import binds it to, spelled in
+// full, and is none for anything of the workshop's own, including a relative import. An import of *
+// has that as its name, and the module as its origin.
+pub data Binding { name: Text, origin: Text?, line: Size }
+
+// A whole run of dotted names. For np.linalg.norm, `first` is np and `rest` is .linalg.norm.
+pub data Mention { first: Text, rest: Text, line: Size }
+
+// Both lists are in order of lines.
+pub data FileNames { bindings: List<Binding>, mentions: List<Mention> }
+
 pub data InvalidPython { line: Int?, message: Text }
 
 pub port Python {
@@ -29,6 +40,9 @@ pub port Python {
 
   // It takes bytes, since a file may declare its own encoding.
   parse(source: [u8]) readonly -> Tree fails InvalidPython
+
+  // The source has to be one that `parse` accepts.
+  file_names(source: [u8]) readonly -> FileNames
 
   // Lists every label, apart from names in quotes.
   kinds() readonly -> List<Kind>

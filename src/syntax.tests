@@ -95,4 +95,48 @@ test "JSON that's too deep or too long to be known for a notebook can't be parse
 test "any bytes give a tree or a failure" (source: List<u8>) {
   _ = Python.is_notebook(source)
   _ = Python.parse(source) catch _ { return }
+  _ = Python.file_names(source)
+}
+
+fn bound(source: Str) -> Text {
+  Python.file_names(source).bindings
+    .map(found => "{found.name}={found.origin else "own"}")
+    .join(" ")
+}
+
+fn mentioned(source: Str) -> Text {
+  Python.file_names(source).mentions
+    .map(found => "{found.first}{found.rest}:{found.line}")
+    .join(" ")
+}
+
+test "an import binds a name to what it imports, unless it's relative" {
+  expect bound("import a, b.c, d.e as f") == "a=a b=b f=d.e"
+  expect bound("from a.b import c, d as e") == "c=a.b.c e=a.b.d"
+  expect bound("from a.b import *") == "*=a.b"
+  expect bound("from . import a\nfrom .b import c as d\nfrom .e import *") == "a=own d=own *=own"
+  expect Python.file_names("if a:\n  import b\nfrom c import (\n  d)").bindings
+    == [Binding { name: "b", origin: "b", line: 2 }, Binding { name: "d", origin: "c.d", line: 4 }]
+}
+
+test "a keyword argument, an attribute, a del and a global bind nothing" {
+  expect bound("f(a=1)\nb.c = d[e] = 1\ndel g\nglobal h\nmatch i:\n  case J(k=_): pass") == ""
+}
+
+test "only the longest run of dotted names is mentioned, at the line where it begins" {
+  expect mentioned("a.b.c(d).e.f[g.h].i") == "a.b.c:1 d:1 g.h:1"
+  expect mentioned("(\n  a\n  .b\n).c") == "a.b.c:2"
+  expect mentioned("@a.b\ndef f(x=\n  c): pass") == "a.b:1 c:3"
+  expect mentioned("a.b = c = f'\{d.e}'\ndel g, h.i") == "a.b:1 d.e:1 h.i:2"
+  expect mentioned("match a:\n  case b.C(d.e): pass") == "a:1 b.C:2 d.e:2"
+}
+
+test "an import, text, a comment and an annotation mention nothing" {
+  expect mentioned("import a.b\nfrom c import d\n'e.f'  # g.h") == ""
+  expect mentioned("def f(a: b.c, *d: e) -> g.h:\n  i: j.k = l") == "l:2"
+}
+
+test "a long run of names, or a long chain of operators, is read for its names" {
+  expect mentioned("a" + ".b".repeat(1500)) == "a{".b".repeat(1500)}:1"
+  expect Python.file_names("a" + "+a".repeat(1500)).mentions.size == 1501
 }
