@@ -64,7 +64,7 @@ const keywords = """
   """
 
 // It gives any character outside ASCII the benefit of the doubt.
-fn is_identifier(name: Str) -> Bool {
+pub fn is_identifier(name: Str) -> Bool {
   first = name.get(0) else return false
   not first.is_digit()
     and name.bytes.all(byte => word_letters.has(byte) or byte >= 0x80)
