@@ -623,3 +623,113 @@ test "a name that looks like an option can follow --" with scenarios {
     ])
   })
 }
+
+const basics = "number string assignment call attribute method-call import from-import"
+
+fn json_list(items: [Str]) -> Text { "[{items.map(item => "\"{item}\"").join(", ")}]" }
+
+// A lesson's name, its example's code, and the name and code of each of its exercises.
+type Written = (Text, Text, List<(Text, Text)>)
+
+fn write_workshop(libraries: [Str], prior: Str, lessons: [Written], more_fields: Str = "") {
+  entries = lessons.map(((name, example, exercises)) => {
+    write_file("w/{name}.py", example)
+    for (exercise, code) in exercises { write_file("w/{exercise}.py", code) }
+    listed =
+      exercises.map(((exercise, _)) => `{"name": "?", "solution": "?.py"}`.replace("?", exercise))
+    `{"name": "?", "examples": ["?.py"], "exercises": [`.replace("?", name)
+      + "{listed.join(", ")}]}"
+  })
+
+  write_file(
+    "w/workshop.json",
+    """
+      \{
+        "libraries": {json_list(libraries)},
+        "prior_knowledge": {json_list(prior.words().list())},{more_fields}
+        "lessons": [{entries.join(", ")}]
+      }
+      """,
+  )
+}
+
+test "an exercise needs the library names that it uses, however they're imported" with scenarios {
+  with_workshop(() => {
+    write_workshop(["numpy as np", "glob"], "{basics} numpy.pi numpy.linalg.norm", [
+      (
+        "arrays",
+        "import numpy as np\nfrom numpy import diff\ndata = np.loadtxt('a.csv')\nprint(np.mean(data))",
+        [
+          (
+            "average",
+            "from numpy import mean as average\nimport numpy\nprint(average(numpy.loadtxt('b.csv')), numpy.pi)",
+          ),
+          ("change", "import numpy as n\nimport math\nprint(n.max(n.diff(data)), math.sqrt(2))"),
+          ("listing", "from glob import glob\nnames = glob('*.csv')"),
+        ],
+      ),
+      ("files", "import glob\nprint(glob.glob('*.csv'))", []),
+    ])
+    expect run_command("check w") == printed(1, [
+      "change.py:3: exercise change needs numpy.diff, which no lesson teaches",
+      "change.py:3: exercise change needs numpy.max, which no lesson teaches",
+      "listing.py:2: exercise listing needs glob.glob, which isn't taught until lesson files",
+      "3 early uses and 0 overloaded lessons.",
+    ])
+  })
+}
+
+test "a fragment's names stand for their modules, unless it gives them another meaning"
+    with scenarios {
+  with_workshop(() => {
+    write_workshop(["numpy as np", "matplotlib.pyplot as plt", "time"], basics, [
+      (
+        "intro",
+        "import time\nimport numpy as np\nfrom matplotlib import pyplot\npyplot.plot(np.random.rand(3))",
+        [],
+      ),
+      (
+        "clocks",
+        "time = Clock()\ntime.sleep(1)",
+        [
+          ("fragment", "plt.plot(numpy.random.rand(5))\nplt.show()"),
+          ("noise", "help(np)\nprint([np.random.default_rng(1).normal()], np.e)"),
+          ("pause", "time.sleep(2)"),
+          ("mine", "import autograd.numpy as np\nplt = np.zeros(3)\nprint(plt.mean())"),
+        ],
+      ),
+    ])
+    expect run_command("check w") == printed(1, [
+      "fragment.py:2: exercise fragment needs matplotlib.pyplot.show, which no lesson teaches",
+      "noise.py:2: exercise noise needs list, which no lesson teaches",
+      "noise.py:2: exercise noise needs numpy.e, which no lesson teaches",
+      "noise.py:2: exercise noise needs numpy.random.default_rng, which no lesson teaches",
+      "pause.py:1: exercise pause needs time.sleep, which no lesson teaches",
+      "5 early uses and 0 overloaded lessons.",
+    ])
+  })
+}
+
+test "library names come between the other concepts of their line and those of the next"
+    with scenarios {
+  with_workshop(() => {
+    write_workshop(["numpy as np"], basics, [("a", "import numpy", [("b", "np.e, a\n[np.a]")])])
+    expect run_command("check w").stdout.lines().filter_map(line => line.words().get(4))
+      == ["tuple,", "numpy.e,", "list,", "numpy.a,", "0"]
+  })
+}
+
+test "a malformed entry is refused, and so is prior knowledge that isn't a library name in full"
+    with scenarios {
+  with_workshop(() => {
+    write_workshop(["numpy np"], "", [("a", "import numpy", [])])
+    expect run_command("check w")
+      == refused(`workshop.json: libraries: "numpy np" isn't a module, or a module as a short name`)
+
+    for prior in ["np.pi", "numpy", "numpy.", "numpy..pi", "numpy.diff()", "numpy2.pi", "math.pi"] {
+      write_workshop(["numpy as np"], prior, [("a", "import numpy", [])])
+      expect run_command("check w")
+        == refused("workshop.json: prior_knowledge: the catalog has no concept called {prior}")
+    }
+  })
+}

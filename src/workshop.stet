@@ -3,12 +3,14 @@ import io
 import json { Json }
 import ./catalog { Catalog, Definition }
 import ./course { Course, Exercise, Lesson, Occurrence }
+import ./libraries { Libraries }
 import ./links
 import ./names { Name }
 import ./pace { Limit }
 import ./syntax { Python }
 
 data Manifest is Json {
+  libraries: List<Name> = [],
   prior_knowledge: List<Name> = [],
   max_new_concepts: Limit = pace.default_limit,
   concepts: List<Definition> = [],
@@ -46,16 +48,19 @@ pub fn load(folder: Path, limit: Limit?) -> Workshop {
     fail invalid_manifest("concept {e.name}: {e.reason}")
   }
 
-  manifest.check_names(catalog)
-  var course = Course { prior: Set(), lessons: [] }
-  for concept in manifest.prior_knowledge { course.prior.add(concept) }
+  libraries = Libraries(manifest.libraries) catch e {
+    fail invalid_manifest("libraries: {e.reason}")
+  }
+
+  var course = Course { prior: manifest.prior_concepts(catalog, libraries), lessons: [] }
+  manifest.check_names()
   for at, entry in manifest.lessons {
     invariant course.lessons.size == at
       and every i in 0..at { course.lessons[i].name == manifest.lessons[i].name }
     invariant course.exercises().map(exercise => exercise.name)
       == exercise_names(manifest.lessons[..at])
 
-    course.lessons.push(read_lesson(folder, entry, catalog))
+    course.lessons.push(read_lesson(folder, entry, catalog, libraries))
   }
 
   prove every i, exercise in course.exercises() {
@@ -73,14 +78,18 @@ spec fn exercise_names(lessons: [LessonEntry]) -> [Name] {
   lessons.flat_map(lesson => lesson.exercises.map(exercise => exercise.name))
 }
 
-fn Manifest.check_names(self, catalog: Catalog) {
+fn Manifest.prior_concepts(self, catalog: Catalog, libraries: Libraries) -> Set<Text> {
+  Set.of(@prior_knowledge.map(concept => {
+    if catalog.has(concept) { return Text(concept) }
+    libraries.declared(concept)
+      else fail invalid_manifest("prior_knowledge: the catalog has no concept called {concept}")
+  }))
+}
+
+fn Manifest.check_names(self) {
   claim if succeeds {
     @lessons.all_distinct(lesson => lesson.name)
       and exercise_names(@lessons).all_distinct(name => name)
-  }
-
-  if @prior_knowledge.first_where(concept => not catalog.has(concept)) is some(concept) {
-    fail invalid_manifest("prior_knowledge: the catalog has no concept called {concept}")
   }
 
   if names.first_repeated(@lessons.map(lesson => lesson.name)) is some(name) {
@@ -93,7 +102,7 @@ fn Manifest.check_names(self, catalog: Catalog) {
   }
 }
 
-fn read_lesson(folder: Path, entry: LessonEntry, catalog: Catalog) -> Lesson {
+fn read_lesson(folder: Path, entry: LessonEntry, catalog: Catalog, libraries: Libraries) -> Lesson {
   claim if succeeds {
     result.name == entry.name
       and result.exercises.map(exercise => exercise.name)
@@ -102,15 +111,20 @@ fn read_lesson(folder: Path, entry: LessonEntry, catalog: Catalog) -> Lesson {
 
   Lesson {
     name: entry.name,
-    shown: entry.examples.flat_map(file => read_concepts(folder, file, catalog)),
+    shown: entry.examples.flat_map(file => read_concepts(folder, file, catalog, libraries)),
     exercises: entry.exercises.map(exercise => Exercise {
       name: exercise.name,
-      needs: read_concepts(folder, exercise.solution, catalog),
+      needs: read_concepts(folder, exercise.solution, catalog, libraries),
     }),
   }
 }
 
-fn read_concepts(folder: Path, file: Name, catalog: Catalog) -> List<Occurrence> {
+fn read_concepts(
+  folder: Path,
+  file: Name,
+  catalog: Catalog,
+  libraries: Libraries,
+) -> List<Occurrence> {
   if file.split('/').has("..") { fail invalid_manifest("{file}: a path can't contain ..") }
   if has_notebook_name(file) { fail notebook_refusal(file) }
   source = read_file(folder, file)
@@ -121,8 +135,13 @@ fn read_concepts(folder: Path, file: Name, catalog: Catalog) -> List<Occurrence>
     fail InvalidWorkshop { message: "{place}: {e.message}" }
   }
 
-  catalog.recognize(tree)
-    .map(found => Occurrence { concept: found.concept, file, line: found.line })
+  var sightings = catalog.recognize(tree)
+  if not libraries.listed.is_empty() {
+    sightings.append(libraries.recognize(Python.file_names(source)))
+    sightings.sort_by(sighting => sighting.line)  // On each line, library names stay last.
+  }
+
+  sightings.map(found => Occurrence { concept: found.concept, file, line: found.line })
 }
 
 fn notebook_refusal(file: Str) -> InvalidWorkshop {
