@@ -12,6 +12,7 @@ pub type Libraries {
 }
 
 pub data InvalidEntry { reason: Text }
+pub data UnclearImport { line: Size, reason: Text }
 
 // Each entry is a module, perhaps with a short name, as in "matplotlib.pyplot as plt".
 pub fn Libraries.new(entries: [Name]) -> Libraries {
@@ -82,10 +83,10 @@ pub fn Libraries.declared(self, text: Str) -> Text? {
 
 // Lists each library name that a file uses, once, by its first line and then by character code.
 pub fn Libraries.recognize(self, file: FileNames) -> List<Sighting> {
-  origins = Map.of(file.bindings, binding => (binding.name, binding.origin))
+  bound = @first_bindings(file.bindings)
   var first_lines = Map<Text, Size>()
   for mention in file.mentions {
-    meaning = @meaning(mention.first, origins) else continue
+    meaning = @meaning(mention.first, bound) else continue
     concept = meaning + mention.rest
     if library_of(concept, @listed) is none { continue }
     if mention.line <= (first_lines.get(concept) else mention.line) {
@@ -97,6 +98,41 @@ pub fn Libraries.recognize(self, file: FileNames) -> List<Sighting> {
   sightings.sorted_by(sighting => (sighting.line, sighting.concept[..]))
 }
 
-fn Libraries.meaning(self, name: Str, origins: Map<Text, Text?>) -> Text? {
-  if origins.get(name) is some(origin) { origin } else { @usual_meanings.get(name) }
+fn Libraries.meaning(self, name: Str, bound: Map<Text, Binding>) -> Text? {
+  if bound.get(name) is some(binding) { binding.origin } else { @usual_meanings.get(name) }
+}
+
+// Gives the first binding of each name. A later one may only differ if neither is from a library.
+fn Libraries.first_bindings(self, bindings: [Binding]) -> Map<Text, Binding> {
+  var bound = Map<Text, Binding>()
+  for binding in bindings {
+    if binding.name == "*" and @imported_by(binding) is some(module) {
+      fail UnclearImport {
+        line: binding.line,
+        reason: "importing * from {module} hides which names are used, so import them by name",
+      }
+    }
+
+    first = bound.get_or_insert(binding.name, binding)
+    if first.origin != binding.origin
+        and (@imported_by(first) else @imported_by(binding)) is some(origin) {
+      fail UnclearImport {
+        line: binding.line,
+        reason: "{binding.name} has another meaning on line {first.line}, so it's unclear where it stands for {origin}",
+      }
+    }
+  }
+
+  bound
+}
+
+// Gives what a binding imports, if that's a listed library or something from one.
+fn Libraries.imported_by(self, binding: Binding) -> Text? {
+  origin = try binding.origin
+  if @listed.has(first_part(origin)) { origin } else { none }
+}
+
+// Lists the libraries that a file imports, whole or in part.
+pub fn imported_in(file: FileNames) -> List<Text> {
+  file.bindings.filter_map(binding => binding.origin.map(origin => Text(first_part(origin))))
 }

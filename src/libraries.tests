@@ -82,3 +82,97 @@ test "names are respelled as Python respells them" {
     == [Sighting { concept: "units.\u{3bc}m", line: 1 }]
   expect libraries.declared("units.\u{b5}m") == "units.\u{3bc}m"
 }
+
+test "a * is refused from any module of a listed library, and from nothing else" {
+  for module in ["numpy", "numpy.linalg", "matplotlib", "matplotlib.colors"] {
+    expect used("pass\nfrom {module} import *") fails UnclearImport { line: 2, .. }
+  }
+
+  for module in ["math", "autograd.numpy", "np", ".numpy", "."] {
+    expect used("from {module} import *\nfrom os import *\nnp.pi") == "numpy.pi:3"
+  }
+}
+
+test "a name may be imported twice as one thing, and names of other kinds may be bound freely" {
+  expect used("import numpy.ma, numpy\nimport numpy.ma as m\nfrom numpy import ma as m\nm.sum")
+    == "numpy.ma.sum:4"
+  expect used("import math as np\nnp = 1\nimport cupy as np\nnp.pi") == ""
+  expect used("import numpy as np\nglobal np\nnp.pi\ndel np") == "numpy.pi:3"
+  expect used("import time\nfrom time import time") fails UnclearImport { line: 2, .. }
+}
+
+// Each gives the name ? a meaning that isn't a listed library's.
+const other_meanings: List<Text> = [
+  "? = a",
+  "a, [b, *?] = c",
+  "? += a",
+  "?: int",
+  "(? := a)",
+  "for ? in a: pass",
+  "[a for ? in b]",
+  "with a as ?: pass",
+  "try: pass\nexcept a as ?: pass",
+  "match a:\n  case ?: pass",
+  "match a:\n  case [*?]: pass",
+  "match a:\n  case \{**?}: pass",
+  "match a:\n  case 1 as ?: pass",
+  "def f(?): pass",
+  "def f(?, /): pass",
+  "def f(*?): pass",
+  "def f(*, ?=1): pass",
+  "def f(**?): pass",
+  "lambda ?: a",
+  "def ?(): pass",
+  "async def ?(): pass",
+  "class ?: pass",
+  "class A:\n  def ?(self): pass",
+  "def f():\n  ? = a",
+  "import math as ?",
+  "import autograd.numpy as ?",
+  "from autograd import ?",
+  "from . import ?",
+  "from .numpy import ?",
+]
+
+test "a file's own name is never a library's, and can't be imported from one too" {
+  name = each("np", "numpy", "plt", "time")
+  for template in other_meanings {
+    own = template.replace("?", name)
+    for source in ["{own}\n{name}.pi({name})", "{name}.pi({name})\n{own}"] {
+      expect (source, used(source)) == (source, "")
+      for line in ["import numpy as {name}", "from time import sleep as {name}"] {
+        expect used("{line}\n{source}") fails UnclearImport { .. }
+        expect used("{source}\n{line}") fails UnclearImport { .. }
+      }
+    }
+  }
+}
+
+// Lists each import that can reach a name, with the code that then uses it.
+fn spellings(parts: [Text], short_name: Str) -> List<(Text, Text)> {
+  full = parts.join(".")
+  var found: List<(Text, Text)> = [("", full)]
+  for count in 1..=parts.size {
+    module = parts[..count].join(".")
+    rest = parts[count..].map(part => ".{part}").join("")
+    found.push(("import {module}", full))
+    found.push(("import {module} as {short_name}", short_name + rest))
+    if count == 1 { continue }
+    opening = "from {parts[..count - 1].join(".")} import {parts[count - 1]}"
+    found.push((opening, parts[count - 1] + rest))
+    found.push(("{opening} as {short_name}", short_name + rest))
+  }
+
+  found
+}
+
+test "how a name is imported never changes which concept it is, and an import alone uses nothing" {
+  name = each("numpy.diff", "numpy.random.Generator.normal", "matplotlib.pyplot.plot", "time.time")
+  short_name = each("x", "np", "plt", "numpy", "time")
+  for (import_line, code) in spellings(name.split('.').map(part => Text(part)), short_name) {
+    expect (import_line, used(import_line)) == (import_line, "")
+    for source in ["{import_line}\n{code}", "\nf({code}(a).b)\nif a: pass; {import_line}"] {
+      expect (source, used(source)) == (source, "{name}:2")
+    }
+  }
+}

@@ -733,3 +733,85 @@ test "a malformed entry is refused, and so is prior knowledge that isn't a libra
     }
   })
 }
+
+// The workshop has to have a lesson called filters, and an exercise called one.
+fn expect_all_refuse(message: Str) {
+  for command in ["check w", "skip w filters", "plan w one", "concepts w"] {
+    expect run_command(command) == refused(message)
+  }
+}
+
+test "a file that imports * from a listed library is refused" with scenarios {
+  with_workshop(() => {
+    write_workshop(["numpy"], basics, [
+      (
+        "filters",
+        "import numpy",
+        [("one", "x = 1"), ("length", "from numpy.linalg import *\nprint(norm(v))")],
+      ),
+    ])
+    expect_all_refuse(
+      "length.py:1: importing * from numpy.linalg hides which names are used, so import them by name"
+    )
+  })
+}
+
+test "a file that gives an imported name another meaning is refused" with scenarios {
+  with_workshop(() => {
+    write_workshop(["scipy"], basics, [
+      ("filters", "from scipy import signal\nsignal = signal.detrend(data)", [("one", "x = 1")]),
+    ])
+    expect_all_refuse(
+      "filters.py:2: signal has another meaning on line 1, so it's unclear where it stands for scipy.signal"
+    )
+  })
+}
+
+test "a library that no file imports is refused, even if a fragment uses it" with scenarios {
+  with_workshop(() => {
+    for code in [
+      "import numpy as np\nprint(np.diff(data))",
+      "np.diff, nunpy.diff",
+      "from .nunpy import a",
+      "import a.nunpy as nunpy",
+    ] {
+      write_workshop(["glob", "nunpy as np"], basics, [("filters", "import glob", [("one", code)])])
+      expect_all_refuse("workshop.json: libraries: no file imports nunpy, so it may be misspelled")
+    }
+  })
+}
+
+test "any file may be the one that imports a library, whole or in part" with scenarios {
+  with_workshop(() => {
+    for code in ["import scipy", "import scipy.fft as f", "from scipy.stats import norm"] {
+      for (example, solution) in [(code, ""), ("", code)] {
+        write_workshop(["scipy.signal as s"], basics, [
+          ("a", example, [("b", solution)]),
+          ("c", "", []),
+        ])
+        expect run_command("check w").exit_code == 0
+      }
+    }
+  })
+}
+
+fn own_concept(name: Str, pattern: Str) -> Text {
+  `"concepts": [{"name": "NAME", "patterns": ["?"]}],`.replace("NAME", name).replace("?", pattern)
+}
+
+test "a workshop's own concept can't be named like a name under a listed library" with scenarios {
+  with_workshop(() => {
+    lessons: List<Written> = [("filters", "import numpy", [("one", "")])]
+    for name in ["numpy.diff", "numpy.fancy-index"] {
+      write_workshop(["numpy as np"], basics, lessons, own_concept(name, "Slice"))
+      expect_all_refuse(
+        "workshop.json: concept {name}: it's named like a name from the library numpy"
+      )
+    }
+
+    for name in ["numpy", "numpy-array", "np.diff", "math.pi"] {
+      write_workshop(["numpy as np"], "{basics} {name}", lessons, own_concept(name, "Slice"))
+      expect run_command("check w").exit_code == 0
+    }
+  })
+}

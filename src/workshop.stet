@@ -3,7 +3,7 @@ import io
 import json { Json }
 import ./catalog { Catalog, Definition }
 import ./course { Course, Exercise, Lesson, Occurrence }
-import ./libraries { Libraries }
+import ./libraries { Libraries, imported_in, library_of }
 import ./links
 import ./names { Name }
 import ./pace { Limit }
@@ -53,14 +53,19 @@ pub fn load(folder: Path, limit: Limit?) -> Workshop {
   }
 
   var course = Course { prior: manifest.prior_concepts(catalog, libraries), lessons: [] }
-  manifest.check_names()
+  manifest.check_names(libraries)
+  var reader = Reader { folder, catalog, libraries, imported: Set() }
   for at, entry in manifest.lessons {
     invariant course.lessons.size == at
       and every i in 0..at { course.lessons[i].name == manifest.lessons[i].name }
     invariant course.exercises().map(exercise => exercise.name)
       == exercise_names(manifest.lessons[..at])
 
-    course.lessons.push(read_lesson(folder, entry, catalog, libraries))
+    course.lessons.push(reader.read_lesson(entry))
+  }
+
+  if libraries.listed.difference(reader.imported).keys().first() is some(library) {
+    fail invalid_manifest("libraries: no file imports {library}, so it may be misspelled")
   }
 
   prove every i, exercise in course.exercises() {
@@ -86,10 +91,18 @@ fn Manifest.prior_concepts(self, catalog: Catalog, libraries: Libraries) -> Set<
   }))
 }
 
-fn Manifest.check_names(self) {
+fn Manifest.check_names(self, libraries: Libraries) {
   claim if succeeds {
     @lessons.all_distinct(lesson => lesson.name)
       and exercise_names(@lessons).all_distinct(name => name)
+  }
+
+  for concept in @concepts {
+    if library_of(concept.name, libraries.listed) is some(library) {
+      fail invalid_manifest(
+        "concept {concept.name}: it's named like a name from the library {library}"
+      )
+    }
   }
 
   if names.first_repeated(@lessons.map(lesson => lesson.name)) is some(name) {
@@ -102,7 +115,10 @@ fn Manifest.check_names(self) {
   }
 }
 
-fn read_lesson(folder: Path, entry: LessonEntry, catalog: Catalog, libraries: Libraries) -> Lesson {
+// `imported` has each library that the files read so far import.
+type Reader { folder: Path, catalog: Catalog, libraries: Libraries, imported: Set<Text> }
+
+fn Reader.read_lesson(edit self, entry: LessonEntry) -> Lesson {
   claim if succeeds {
     result.name == entry.name
       and result.exercises.map(exercise => exercise.name)
@@ -111,23 +127,18 @@ fn read_lesson(folder: Path, entry: LessonEntry, catalog: Catalog, libraries: Li
 
   Lesson {
     name: entry.name,
-    shown: entry.examples.flat_map(file => read_concepts(folder, file, catalog, libraries)),
+    shown: entry.examples.flat_map(file => @read_concepts(file)),
     exercises: entry.exercises.map(exercise => Exercise {
       name: exercise.name,
-      needs: read_concepts(folder, exercise.solution, catalog, libraries),
+      needs: @read_concepts(exercise.solution),
     }),
   }
 }
 
-fn read_concepts(
-  folder: Path,
-  file: Name,
-  catalog: Catalog,
-  libraries: Libraries,
-) -> List<Occurrence> {
+fn Reader.read_concepts(edit self, file: Name) -> List<Occurrence> {
   if file.split('/').has("..") { fail invalid_manifest("{file}: a path can't contain ..") }
   if has_notebook_name(file) { fail notebook_refusal(file) }
-  source = read_file(folder, file)
+  source = read_file(@folder, file)
   if Python.is_notebook(source) { fail notebook_refusal(file) }
 
   tree = Python.parse(source) catch syntax.InvalidPython(e) {
@@ -135,9 +146,15 @@ fn read_concepts(
     fail InvalidWorkshop { message: "{place}: {e.message}" }
   }
 
-  var sightings = catalog.recognize(tree)
-  if not libraries.listed.is_empty() {
-    sightings.append(libraries.recognize(Python.file_names(source)))
+  var sightings = @catalog.recognize(tree)
+  if not @libraries.listed.is_empty() {
+    file_names = Python.file_names(source)
+    used = @libraries.recognize(file_names) catch e {
+      fail InvalidWorkshop { message: "{file}:{e.line}: {e.reason}" }
+    }
+
+    @imported.extend(imported_in(file_names))
+    sightings.append(used)
     sightings.sort_by(sighting => sighting.line)  // On each line, library names stay last.
   }
 
