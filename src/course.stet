@@ -9,7 +9,7 @@ pub data Exercise { name: Name, needs: List<Occurrence> }
 // `shown` is what the lesson's examples have. Its exercises come after all of them.
 pub data Lesson { name: Name, shown: List<Occurrence>, exercises: List<Exercise> }
 
-pub data Course { prior: Set<Text>, lessons: List<Lesson> }
+pub data Course { prior: Set<Text>, lessons: List<Lesson>, libraries: Set<Text> = Set() }
 
 pub spec fn Course.exercises(self) -> [Exercise] { @lessons.flat_map(lesson => lesson.exercises) }
 
@@ -18,11 +18,7 @@ pub spec fn Course.has_distinct_lessons(self) -> Bool {
 }
 
 pub spec fn Course.without(self, at: Int) -> Course {
-  if 0 <= at < @lessons.size {
-    Course { prior: @prior, lessons: @lessons.without(at) }
-  } else {
-    self
-  }
+  if 0 <= at < @lessons.size { Course { ..self, lessons: @lessons.without(at) } } else { self }
 }
 
 pub spec fn Lesson.shows(self, concept: Text) -> Bool {

@@ -815,3 +815,104 @@ test "a workshop's own concept can't be named like a name under a listed library
     }
   })
 }
+
+const plotting: List<Str> = ["numpy as np", "matplotlib.pyplot as plt"]
+
+test "a lesson's names from one library count as one concept, and are listed together"
+    with scenarios {
+  with_workshop(() => {
+    write_workshop(plotting, basics.replace(" import", ""), [
+      (
+        "arrays",
+        "import numpy as np\ndata = np.loadtxt('a.csv')\nprint(data[1:])\n"
+          + "print(np.std(data), np.linalg.norm(data))\nplt.plot(data)",
+        [],
+      ),
+      (
+        "plots",
+        "import matplotlib.pyplot as plt\nplt.xlabel('day')\nplt.ylabel('mean')\nplt.title('a')\n"
+          + "plt.plot(np.mean(data, axis=0))\nplt.show()",
+        [],
+      ),
+    ])
+    expect run_command("check w --max-new 3") == printed(1, [
+      "lesson arrays introduces 4 concepts, and the limit is 3: import, numpy (loadtxt, linalg.norm, std), slicing, matplotlib (pyplot.plot)",
+      "0 early uses and 1 overloaded lesson.",
+    ])
+  })
+}
+
+test "skip names each library name in full, and one more from a library adds nothing to a lesson"
+    with scenarios {
+  with_workshop(() => {
+    write_workshop(plotting, basics, [
+      (
+        "plots",
+        "import numpy as np\nimport matplotlib.pyplot as plt\nplt.plot(np.mean(data))\nplt.show()",
+        [],
+      ),
+      ("spread", "print([np.std(data[1:]), np.mean(data)])", []),
+      (
+        "report",
+        "for data in tables:\n    print(data[0])\n    plt.plot(data)",
+        [("own-plot", "plt.plot(np.std(data))\nplt.show()")],
+      ),
+    ])
+    expect run_command("skip w plots --max-new 2") == printed(1, [
+      "matplotlib.pyplot.plot is now introduced by lesson report",
+      "numpy.mean is now introduced by lesson spread",
+      "matplotlib.pyplot.show is no longer taught",
+      "own-plot.py:2: exercise own-plot needs matplotlib.pyplot.show, which no lesson teaches",
+      "lesson report introduces 3 concepts, and the limit is 2: for-loop, indexing, matplotlib (pyplot.plot)",
+      "Skipping causes 1 early use and 1 overloaded lesson.",
+    ])
+  })
+}
+
+test "plan keeps the lessons that teach the library names, and groups them" with scenarios {
+  with_workshop(() => {
+    write_workshop(plotting + ["glob"], basics, [
+      ("first", "import numpy as np\nprint(np.loadtxt('a.csv'))", []),
+      (
+        "arrays",
+        "data = np.loadtxt('a.csv')\nprint(np.std(data, axis=0), np.mean(data))",
+        [
+          (
+            "own-plot",
+            "from matplotlib.pyplot import plot, show\nplot(np.std(data, axis=0))\nshow()",
+          ),
+        ],
+      ),
+      ("files", "import glob\nprint(glob.glob('*.csv'))", []),
+      (
+        "plots",
+        "import matplotlib.pyplot\nmatplotlib.pyplot.plot(data)\nmatplotlib.pyplot.show()",
+        [("spread", "print(numpy.std(numpy.loadtxt('b.csv')))")],
+      ),
+    ])
+    expect run_command("plan w own-plot spread --max-new 2") == printed(0, [
+      "1. lesson arrays: numpy (loadtxt, mean, std), keyword-argument",
+      "2. exercise spread",
+      "3. lesson plots: matplotlib (pyplot.plot, pyplot.show)",
+      "4. exercise own-plot",
+      "This takes 2 of 4 lessons.",
+    ])
+  })
+}
+
+test "a library counts apart from a concept of the same name, and a dot alone makes no group"
+    with scenarios {
+  with_workshop(() => {
+    lessons: List<Written> = [("a", "import string\nstring.digits\n'b'\nstring.whitespace[:]", [])]
+    write_workshop(
+      ["string"],
+      "import attribute slicing",
+      lessons,
+      own_concept("my.slice", "Slice"),
+    )
+    expect run_command("check w --max-new 2") == printed(1, [
+      "lesson a introduces 3 concepts, and the limit is 2: string (digits, whitespace), string, my.slice",
+      "0 early uses and 1 overloaded lesson.",
+    ])
+  })
+}

@@ -1,5 +1,6 @@
 // How much each lesson introduces, and which lessons introduce too much.
 import ./course { Course }
+import ./libraries
 import ./names { Name }
 
 // The most concepts that one lesson should introduce.
@@ -7,37 +8,57 @@ pub type Limit = Int where it >= 1
 
 pub const default_limit: Limit = 6
 
-// **How much a lesson introduces:** the number of different concepts that it's the first to show.
-pub spec fn load(course: Course, at: Int) -> Int { introduced(course, at).size() }
+// What counts as one against the limit. A library may share its name with a concept, as string
+// does.
+pub type Topic = concept(Text) | library(Text)
 
-spec fn introduced(course: Course, at: Int) -> SpecSet<Text> {
-  opaque
-
-  claim every concept: Text { result.has(concept) == course.introduces(at, concept) }
-
-  lesson = course.lessons.get(at) else return SpecSet<Text>()
-  shown = SpecSet.of(lesson.shown.map(shown => Text(shown.concept)))
-  shown.filter(concept => not course.has_taught(concept, at))
+pub fn topic_of(concept: Str, listed: Set<Text>) -> Topic {
+  if libraries.library_of(concept, listed) is some(library) {
+    :library(library)
+  } else {
+    :concept(concept)
+  }
 }
 
-proof fn size_is_load(concepts: Set<Text>, course: Course, at: Int) {
-  require every concept: Text { concepts.has(concept) == course.introduces(at, concept) }
+// **How much a lesson introduces:** the number of different concepts that it's the first to show,
+// where all of those from one library count as one.
+pub spec fn load(course: Course, at: Int) -> Int { new_topics(course, at).size() }
 
-  claim concepts.size == load(course, at)
+spec fn introduces_topic(course: Course, at: Int, topic: Topic) -> Bool {
+  any concept: Text {
+    course.introduces(at, concept) and topic_of(concept, course.libraries) == topic
+  }
+}
 
-  listed = SpecSet.of(concepts.keys())
-  prove listed.has_all(introduced(course, at)) and introduced(course, at).has_all(listed)
+spec fn new_topics(course: Course, at: Int) -> SpecSet<Topic> {
+  opaque
+
+  claim every topic: Topic { result.has(topic) == introduces_topic(course, at, topic) }
+
+  lesson = course.lessons.get(at) else return SpecSet<Topic>()
+  introduced = lesson.shown.filter(shown => not course.has_taught(shown.concept, at))
+  SpecSet.of(introduced.map(shown => topic_of(shown.concept, course.libraries)))
+}
+
+proof fn size_is_load(topics: Set<Topic>, course: Course, at: Int) {
+  require every topic: Topic { topics.has(topic) == introduces_topic(course, at, topic) }
+
+  claim topics.size == load(course, at)
+
+  listed = SpecSet.of(topics.keys())
+  prove listed.has_all(new_topics(course, at)) and new_topics(course, at).has_all(listed)
 }
 
 // A lesson's load can't fall if it still introduces all that it did.
 pub proof fn load_grows(a: Course, a_at: Int, b: Course, b_at: Int) {
+  require a.libraries == b.libraries
   require every concept: Text {
     if a.introduces(a_at, concept) { b.introduces(b_at, concept) }
   }
 
   claim load(a, a_at) <= load(b, b_at)
 
-  prove introduced(b, b_at).has_all(introduced(a, a_at))
+  prove new_topics(b, b_at).has_all(new_topics(a, a_at))
 }
 
 // Gives the concepts that each lesson is the first to show.
@@ -46,8 +67,6 @@ pub fn new_concepts(course: Course) -> List<Set<Text>> {
   claim every at in 0..result.size {
     every concept: Text { result[at].has(concept) == course.introduces(at, concept) }
   }
-
-  claim every at in 0..result.size { result[at].size == load(course, at) }
 
   introductions = course.introductions()
   var by_lesson = List.filled(course.lessons.size, Set<Text>())
@@ -62,19 +81,15 @@ pub fn new_concepts(course: Course) -> List<Set<Text>> {
     by_lesson[first].add(concept)
   }
 
-  prove every at in 0..by_lesson.size { by_lesson[at].size == load(course, at) } by {
-    size_is_load(by_lesson[at], course, at)
-  }
-
   by_lesson
 }
 
-pub data Overload { lesson: Name, concepts: Set<Text> }
+pub data Overload { lesson: Name, concepts: Set<Text>, load: Size }
 
 pub spec fn Overload.describes(self, course: Course, at: Int) -> Bool {
   0 <= at < course.lessons.size
     and @lesson == course.lessons[at].name
-    and @concepts.size == load(course, at)
+    and @load == load(course, at)
     and every concept: Text { @concepts.has(concept) == course.introduces(at, concept) }
 }
 
@@ -110,8 +125,10 @@ pub fn overloads(course: Course, limit: Limit) -> List<Overload> {
       overloads[i].describes(course, overloaded(course, limit, at)[i])
     }
 
-    if concepts.size > limit {
-      overloads.push(Overload { lesson: course.lessons[at].name, concepts })
+    topics = Set.of(concepts.map(concept => topic_of(concept, course.libraries)))
+    proof size_is_load(topics, course, at)
+    if topics.size > limit {
+      overloads.push(Overload { lesson: course.lessons[at].name, concepts, load: topics.size })
     }
   }
 
@@ -151,27 +168,27 @@ pub fn worsened(before: [Overload], short: Course, limit: Limit) -> List<Overloa
     }
   }
 
-  old_sizes = Map.of(before, overload => (overload.lesson, overload.concepts.size))
+  old_loads = Map.of(before, overload => (overload.lesson, overload.load))
   after = overloads(short, limit)
   prove every whole: Course {
     if whole.has_distinct_lessons() and lists_overloads(before, whole, limit) {
       every overload in after {
         every at in 0..short.lessons.size {
           if overload.describes(short, at) {
-            has_grown(old_sizes, overload) == is_worsened(whole, short, at, limit)
+            has_grown(old_loads, overload) == is_worsened(whole, short, at, limit)
           }
         }
       }
     }
   } by {
-    prove every name, size in old_sizes {
+    prove every name, size in old_loads {
       any old_at, lesson in whole.lessons { lesson.name == name and load(whole, old_at) == size }
     }
   }
 
-  after.filter(overload => has_grown(old_sizes, overload))
+  after.filter(overload => has_grown(old_loads, overload))
 }
 
-fn has_grown(old_sizes: Map<Name, Int>, overload: Overload) -> Bool {
-  not (old_sizes.get(overload.lesson) is some(size) and overload.concepts.size <= size)
+fn has_grown(old_loads: Map<Name, Size>, overload: Overload) -> Bool {
+  not (old_loads.get(overload.lesson) is some(size) and overload.load <= size)
 }

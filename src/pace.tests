@@ -12,9 +12,9 @@ test "a lesson may reach the limit, and what's repeated or already known doesn't
 
 test "the overloaded lessons are the model's" (sketch: Sketch, limit: SmallLimit) {
   course = sketch.course()
-  every_lesson = List.filled_by(course.lessons.size, at => Overload {
-    lesson: course.lessons[at].name,
-    concepts: new_in(course.prior, course.lessons, at),
+  every_lesson = List.filled_by(course.lessons.size, at => {
+    concepts = new_in(course.prior, course.lessons, at)
+    Overload { lesson: course.lessons[at].name, concepts, load: concepts.size }
   })
 
   expect overloads(course, limit) == every_lesson.filter(lesson => lesson.concepts.size > limit)

@@ -79,7 +79,9 @@ pub fn propose(course: Course, wanted: [Exercise], limit: Limit) -> Plan {
 }
 
 pub spec fn is_part_of(short: Course, whole: Course) -> Bool {
-  short.prior == whole.prior and every lesson in short.lessons { whole.lessons.has(lesson) }
+  short.prior == whole.prior
+    and short.libraries == whole.libraries
+    and every lesson in short.lessons { whole.lessons.has(lesson) }
 }
 
 // Any two lessons of `short` come in the same order in `whole`.
@@ -122,7 +124,7 @@ fn without_revision(course: Course) -> Course {
 
   claim every at in 0..result.lessons.size { keeps_load(course, result, at) }
 
-  var short = Course { prior: course.prior, lessons: [] }
+  var short = Course { prior: course.prior, lessons: [], libraries: course.libraries }
   for at, concepts in pace.new_concepts(course) {
     invariant every lesson in short.lessons { course.lessons[..at].has(lesson) }
 

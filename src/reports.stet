@@ -2,7 +2,7 @@
 import unicode
 import ./catalog { Catalog }
 import ./course { Course, Exercise, Use }
-import ./pace { Limit, Overload }
+import ./pace { Overload, Topic }
 import ./planning
 import ./skipping
 import ./steps { Step }
@@ -22,7 +22,7 @@ pub fn check(workshop: Workshop) -> Report {
   early_uses = workshop.course.early_uses()
   overloads = pace.overloads(workshop.course, workshop.limit)
   var text = describe_early_uses(workshop.course, early_uses)
-  text.add(describe_overloads(overloads, workshop.limit))
+  text.add(describe_overloads(overloads, workshop))
   text.add("{count_problems(early_uses, overloads)}.\n")
   Report { text, has_problems: not early_uses.is_empty() or not overloads.is_empty() }
 }
@@ -46,7 +46,7 @@ pub fn skip(workshop: Workshop, skipped: [Text]) -> Report {
   damage = skipping.skip(workshop.course, skipped, workshop.limit)
   var text = describe_moved_concepts(workshop.course, damage.remaining)
   text.add(describe_early_uses(damage.remaining, damage.early_uses))
-  text.add(describe_overloads(damage.overloads, workshop.limit))
+  text.add(describe_overloads(damage.overloads, workshop))
   text.add("Skipping causes {count_problems(damage.early_uses, damage.overloads)}.\n")
   Report { text, has_problems: not damage.early_uses.is_empty() or not damage.overloads.is_empty() }
 }
@@ -79,7 +79,8 @@ pub fn plan(workshop: Workshop, exercise_names: [Text]) -> Report {
   // The report opens with the numbered steps of a course for these exercises.
   claim if succeeds and not result.has_problems {
     any listed: List<Step> {
-      result.text.starts_with(listing(listed)) and is_course_for(listed, workshop, exercise_names)
+      result.text.starts_with(listing(listed, workshop.course.libraries))
+        and is_course_for(listed, workshop, exercise_names)
     }
   }
 
@@ -99,8 +100,8 @@ pub fn plan(workshop: Workshop, exercise_names: [Text]) -> Report {
   prove steps.can_be_followed(workshop.course.prior, in_order)
   prove is_course_for(in_order, workshop, exercise_names)
 
-  var text = describe_steps(in_order)
-  text.add(describe_overloads(pace.overloads(proposed.course, workshop.limit), workshop.limit))
+  var text = describe_steps(in_order, workshop.course.libraries)
+  text.add(describe_overloads(pace.overloads(proposed.course, workshop.limit), workshop))
   all_lessons = workshop.course.lessons.size.with_noun("lesson", "lessons")
   text.add("This takes {proposed.course.lessons.size} of {all_lessons}.\n")
   Report { text, has_problems: false }
@@ -157,26 +158,27 @@ fn find_exercises(course: Course, names: [Text]) -> List<Exercise> {
 }
 
 // Each step has a line of its own, and they're numbered from 1.
-spec fn listing(in_order: [Step]) -> [u8] {
-  range_list(0, in_order.size).flat_map(at => "{at + 1}. {describe_step(in_order[at])}\n".bytes)
+spec fn listing(in_order: [Step], libraries: Set<Text>) -> [u8] {
+  range_list(0, in_order.size)
+    .flat_map(at => "{at + 1}. {describe_step(in_order[at], libraries)}\n".bytes)
 }
 
-fn describe_steps(in_order: [Step]) -> Text {
-  claim result == listing(in_order)
+fn describe_steps(in_order: [Step], libraries: Set<Text>) -> Text {
+  claim result == listing(in_order, libraries)
 
   var text = ""
-  for at, step in in_order { text.add("{at + 1}. {describe_step(step)}\n") }
+  for at, step in in_order { text.add("{at + 1}. {describe_step(step, libraries)}\n") }
   text
 }
 
-fn describe_step(step: Step) -> Text {
+fn describe_step(step: Step, libraries: Set<Text>) -> Text {
   claim match step {
     :lesson(lesson, _) => result.starts_with("lesson {lesson.name}: ")
     :exercise(exercise) => result == "exercise {exercise.name}"
   }
 
   match step {
-    :lesson(lesson, introduced) => "lesson {lesson.name}: {introduced.keys().join(", ")}"
+    :lesson(lesson, introduced) => "lesson {lesson.name}: {list_concepts(introduced, libraries)}"
     :exercise(exercise) => "exercise {exercise.name}"
   }
 }
@@ -230,12 +232,29 @@ fn describe_use(use: Use) -> Text {
   "{use.need.file}:{use.need.line}: exercise {use.exercise} needs {use.need.concept}"
 }
 
-fn describe_overloads(overloads: [Overload], limit: Limit) -> Text {
+fn describe_overloads(overloads: [Overload], workshop: Workshop) -> Text {
   var text = ""
   for overload in overloads {
-    text.add("lesson {overload.lesson} introduces {overload.concepts.size} concepts, ")
-    text.add("and the limit is {limit}: {overload.concepts.keys().join(", ")}\n")
+    concepts = list_concepts(overload.concepts, workshop.course.libraries)
+    text.add("lesson {overload.lesson} introduces {overload.load} concepts, ")
+    text.add("and the limit is {workshop.limit}: {concepts}\n")
   }
 
   text
+}
+
+// A library's names are grouped where the first of them would stand.
+fn list_concepts(concepts: Set<Text>, libraries: Set<Text>) -> Text {
+  var groups = Map<Topic, List<Text>>()
+  for concept in concepts {
+    groups.get_or_insert(pace.topic_of(concept, libraries), []).push(concept)
+  }
+
+  groups
+    .map((topic, members) => match topic {
+      :concept(concept) => concept
+      :library(library) =>
+        "{library} ({members.map(name => name.trim_prefix("{library}.")).join(", ")})"
+    })
+    .join(", ")
 }

@@ -7,7 +7,7 @@ pub data Damage { remaining: Course, early_uses: List<Use>, overloads: List<Over
 
 // A skipped lesson's exercises are skipped with it.
 pub fn skip(course: Course, skipped: [Text], limit: Limit) -> Damage {
-  claim result.remaining.prior == course.prior
+  claim result.remaining.prior == course.prior and result.remaining.libraries == course.libraries
   claim result.remaining.lessons == course.lessons.filter(lesson => not skipped.has(lesson.name))
   claim every early: Use {
     result.early_uses.has(early)
@@ -21,6 +21,7 @@ pub fn skip(course: Course, skipped: [Text], limit: Limit) -> Damage {
 
   remaining = Course {
     prior: course.prior,
+    libraries: course.libraries,
     lessons: course.lessons.filter(lesson => not skipped.has(lesson.name)),
   }
 

@@ -52,7 +52,12 @@ pub fn load(folder: Path, limit: Limit?) -> Workshop {
     fail invalid_manifest("libraries: {e.reason}")
   }
 
-  var course = Course { prior: manifest.prior_concepts(catalog, libraries), lessons: [] }
+  var course = Course {
+    prior: manifest.prior_concepts(catalog, libraries),
+    lessons: [],
+    libraries: libraries.listed,
+  }
+
   manifest.check_names(libraries)
   var reader = Reader { folder, catalog, libraries, imported: Set() }
   for at, entry in manifest.lessons {

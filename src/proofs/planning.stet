@@ -10,6 +10,7 @@ spec fn keeps_load(whole: Course, short: Course, at: Int) -> Bool {
 
 proof fn adding_keeps_loads(whole: Course, at: Int, before: Course, after: Course) {
   require 0 <= at < whole.lessons.size
+  require before.libraries == whole.libraries, after.libraries == whole.libraries
   require after.prior == before.prior, after.lessons == before.lessons + [whole.lessons[at]]
   require every concept: Text {
     before.has_taught(concept, before.lessons.size) == whole.has_taught(concept, at)
