@@ -916,3 +916,33 @@ test "a library counts apart from a concept of the same name, and a dot alone ma
     ])
   })
 }
+
+test "concepts ends with the library names that a workshop uses or declares" with scenarios {
+  with_workshop(() => {
+    lessons: List<Written> = [
+      (
+        "a",
+        "import numpy, glob\nfrom numpy import unused\nnp.pi, np.zeros",
+        [("b", "np.Inf, np.e")],
+      ),
+      ("c", "np.zeros, glob.glob, np.e", []),
+    ]
+
+    write_workshop(
+      ["numpy as np", "glob"],
+      "numpy.pi numpy.ma.sum",
+      lessons,
+      own_concept("z", "Set"),
+    )
+    rows = run_command("concepts w").stdout.lines().map(line => line.words().list().join(" "))
+    expect rows[run_command("concepts").stdout.lines().size..] == [
+      "z not taught",
+      "glob.glob lesson c",
+      "numpy.Inf not taught",
+      "numpy.e lesson c",
+      "numpy.ma.sum prior knowledge",
+      "numpy.pi prior knowledge",
+      "numpy.zeros lesson a",
+    ]
+  })
+}

@@ -2,6 +2,7 @@
 import unicode
 import ./catalog { Catalog }
 import ./course { Course, Exercise, Use }
+import ./libraries { library_of }
 import ./pace { Overload, Topic }
 import ./planning
 import ./skipping
@@ -190,20 +191,35 @@ pub fn built_in_concepts(catalog: Catalog) -> Report {
 
 pub fn concepts(workshop: Workshop) -> Report {
   introductions = workshop.course.introductions()
+  var listed = workshop.catalog.definitions().map(concept => (Text(concept.name), concept.about))
+  for name in library_names(workshop.course) { listed.push((name, "")) }
+
   var rows = List<List<Text>>()
-  for concept in workshop.catalog.definitions() {
-    source: Text = if introductions.get(concept.name) is some(at) {
+  for (name, about) in listed {
+    source: Text = if introductions.get(name) is some(at) {
       "lesson {workshop.course.lessons[at].name}"
-    } else if workshop.course.prior.has(concept.name) {
+    } else if workshop.course.prior.has(name) {
       "prior knowledge"
     } else {
       "not taught"
     }
 
-    rows.push([concept.name, source, concept.about])
+    rows.push([name, source, about])
   }
 
   Report { text: unicode.format_table(rows, []), has_problems: false }
+}
+
+// Lists those that any file uses, or that are prior knowledge, by character code.
+fn library_names(course: Course) -> List<Text> {
+  var concepts = course.prior
+  for lesson in course.lessons {
+    for used in lesson.shown + lesson.exercises.flat_map(exercise => exercise.needs) {
+      concepts.add(used.concept)
+    }
+  }
+
+  concepts.keys().filter(concept => library_of(concept, course.libraries) is not none).sorted()
 }
 
 fn count_problems(early_uses: [Use], overloads: [Overload]) -> Text {
