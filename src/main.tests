@@ -946,3 +946,16 @@ test "concepts ends with the library names that a workshop uses or declares" wit
     ]
   })
 }
+
+test "with libraries too, check, skip and plan print what the model does" (seed: u64)
+    with scenarios {
+  var rng = random.new(seed)
+  draft = printouts.draw(edit rng, has_libraries: true)
+  skipped = printouts.draw_names(edit rng, draft.course.lessons.size)
+  wanted = printouts.draw_names(edit rng, draft.exercises().size)
+  with_draft(draft, () => {
+    expect_printout(run_command("check w"), draft.check())
+    expect_printout(run_command("skip w {shlex.join(skipped)}"), draft.skip(skipped))
+    expect_printout(run_command("plan w {shlex.join(wanted)}"), draft.plan(wanted))
+  })
+}

@@ -4,7 +4,8 @@ import random { Rng }
 import ./course { Course, Exercise, Lesson, Occurrence }
 import ./sketches { Idea, LessonSketch, Sketch, is_taught }
 
-pub data Draft { course: Course, limit: Int, files: Map<Text, Text> }
+// `concepts` has the one that each idea stands for.
+pub data Draft { course: Course, limit: Int, concepts: List<Text>, files: Map<Text, Text> }
 
 pub data Printout { lines: List<Text>, exit_code: u8 }
 
@@ -19,14 +20,22 @@ fn draw_ideas(edit rng: Rng, most: Int) -> List<Idea> {
 
 // Little is known at the start and lessons are short, so that plans take several of them. There's
 // always an exercise.
-pub fn draw(edit rng: Rng) -> Draft {
+pub fn draw(edit rng: Rng, has_libraries: Bool = false) -> Draft {
   var lessons =
     List.filled_by(rng.between(1, 6), _ => LessonSketch { shown: draw_ideas(edit rng, 4) })
   for _ in 0..rng.between(1, 8) {
     lessons[rng.below(lessons.size)].exercises.push(draw_ideas(edit rng, 3))
   }
 
-  Draft(Sketch { prior: draw_ideas(edit rng, 1), lessons }, rng.between(1, 3))
+  sketch = Sketch { prior: draw_ideas(edit rng, 1), lessons }
+  if not has_libraries {
+    return Draft(sketch, rng.between(1, 3), Idea.all.map(idea => Text(idea.name)))
+  }
+
+  // The library a has the name of an idea, and x1 begins as x does.
+  owners: List<Text> = ["", "", "x.", "x.", "x.sub.", "x1.", "a."]
+  concepts = Idea.all.map(idea => owners[rng.below(owners.size)] + idea.name)
+  Draft(sketch, rng.between(1, 2), concepts)
 }
 
 // They come in any order, and may repeat.
@@ -34,10 +43,11 @@ pub fn draw_names(edit rng: Rng, count: Int) -> List<Text> {
   List.filled_by(rng.between(1, count), _ => name_at(rng.below(count)))
 }
 
-// Each idea is a concept of the workshop's own, and a line that has just its name shows it.
-fn Draft.new(sketch: Sketch, limit: Int) -> Draft {
-  var draft = Draft { course: Course { prior: Set(), lessons: [] }, limit, files: Map() }
-  for idea in sketch.prior { draft.course.prior.add(idea.name) }
+// Each concept is the workshop's own or a library's, and a line that has just its name shows it.
+fn Draft.new(sketch: Sketch, limit: Int, concepts: [Text]) -> Draft {
+  var draft = Draft { course: Course { prior: Set(), lessons: [] }, limit, concepts, files: Map() }
+  for idea in sketch.prior { draft.course.prior.add(concepts[Int(idea)]) }
+  if not draft.libraries().is_empty() { draft.course.prior.extend(["import", "attribute"]) }
 
   var entries = List<Text>()
   for at, sketched in sketch.lessons {
@@ -60,27 +70,43 @@ fn Draft.new(sketch: Sketch, limit: Int) -> Draft {
     draft.course.lessons.push(lesson)
   }
 
-  concepts = Idea.all.map(idea => `{"name": "?", "patterns": ["'?'"]}`.replace("?", idea.name))
+  own = concepts
+    .filter(concept => not concept.has('.'))
+    .map(concept => `{"name": "?", "patterns": ["Expr(value=Name(id='?'))"]}`.replace("?", concept))
+  listed: Text = if draft.libraries().is_empty() {
+    ""
+  } else {
+    "\"libraries\": [{quoted(draft.libraries())}],"
+  }
+
   draft.files["workshop.json"] = """
     \{
-      "prior_knowledge": [{sketch.prior.map(idea => "\"{idea.name}\"").join(", ")}],
+      {listed}
+      "prior_knowledge": [{quoted(draft.course.prior.keys())}],
       "max_new_concepts": {limit},
-      "concepts": [{concepts.join(", ")}],
+      "concepts": [{own.join(", ")}],
       "lessons": [{entries.join(", ")}]
     }
     """
   draft
 }
 
+fn quoted(names: [Text]) -> Text { names.map(name => "\"{name}\"").join(", ") }
+
+fn Draft.libraries(self) -> List<Text> {
+  Set.of(@concepts.filter(name => name.has('.')).map(name => Text(name.cut('.').0))).keys()
+}
+
 fn Draft.next_file(self) -> Text { "{@files.size}.py" }
 
 fn Draft.add_file(edit self, ideas: [Idea]) -> List<Occurrence> {
   file = @next_file()
-  @files[file] = ideas.map(idea => "{idea.name}\n").join("")
+  @files[file] = ideas.map(idea => "{@concepts[Int(idea)]}\n").join("")
+    + @libraries().map(library => "import {library}\n").join("")
   var found = List<Occurrence>()
   for at, idea in ideas {
     if not ideas[..at].has(idea) {
-      found.push(Occurrence { concept: idea.name, file, line: at + 1 })
+      found.push(Occurrence { concept: @concepts[Int(idea)], file, line: at + 1 })
     }
   }
 
@@ -102,6 +128,25 @@ fn Draft.introduced(self, lessons: [Lesson], at: Int) -> List<Text> {
   concepts
 }
 
+// Gives an item for each concept that's introduced, but only one for all of a library's names.
+fn Draft.grouped(self, lessons: [Lesson], at: Int) -> List<Text> {
+  introduced = @introduced(lessons, at)
+  var items = List<Text>()
+  for concept in introduced {
+    library = @libraries()
+        .first_where(library => concept.starts_with("{library}."))
+        .map(found => Text(found)) else {
+      items.push(concept)
+      continue
+    }
+
+    names = introduced.filter_map(name => name.strip_prefix("{library}.").map(rest => Text(rest)))
+    items.push_unique("{library} ({names.join(", ")})")
+  }
+
+  items
+}
+
 fn Draft.untaught(self, lessons: [Lesson], exercise: Exercise) -> List<Occurrence> {
   exercise.needs.filter(need => not is_taught(@course.prior, lessons, need.concept))
 }
@@ -111,8 +156,8 @@ fn Draft.old_position(self, lesson: Lesson) -> Int {
 }
 
 fn Draft.is_worsened(self, lessons: [Lesson], at: Int) -> Bool {
-  old_load = @introduced(@course.lessons, @old_position(lessons[at])).size
-  @introduced(lessons, at).size > max(@limit, old_load)
+  old_load = @grouped(@course.lessons, @old_position(lessons[at])).size
+  @grouped(lessons, at).size > max(@limit, old_load)
 }
 
 fn first_to_show(lessons: [Lesson], concept: Str) -> Text? {
@@ -127,7 +172,7 @@ fn early_use_line(lessons: [Lesson], exercise: Exercise, need: Occurrence) -> Te
 
 // This is none unless the lesson is overloaded.
 fn Draft.overload_line(self, lessons: [Lesson], at: Int) -> Text? {
-  concepts = @introduced(lessons, at)
+  concepts = @grouped(lessons, at)
   if concepts.size <= @limit { return none }
   "lesson {lessons[at].name} introduces {concepts.size} concepts, and the limit is {@limit}: {concepts.join(", ")}"
 }
@@ -214,7 +259,7 @@ pub fn Draft.plan(self, names: [Text]) -> Printout {
   var lines = List<Text>(), overloaded = List<Text>()
   for count in 0..=lessons.size {
     if count > 0 {
-      concepts = @introduced(lessons, count - 1).join(", ")
+      concepts = @grouped(lessons, count - 1).join(", ")
       lines.push("{lines.size + 1}. lesson {lessons[count - 1].name}: {concepts}")
       if @overload_line(lessons, count - 1) is some(line) { overloaded.push(line) }
     }
