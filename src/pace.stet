@@ -20,6 +20,14 @@ pub fn topic_of(concept: Str, listed: Set<Text>) -> Topic {
   }
 }
 
+// Two different concepts count as one just if they're under the same library.
+pub proof fn only_a_library_is_shared(a: Text, b: Text, listed: Set<Text>) {
+  claim (topic_of(a, listed) == topic_of(b, listed))
+    == (a == b
+      or (libraries.library_of(a, listed) is some(library)
+        and libraries.library_of(b, listed) == library))
+}
+
 // **How much a lesson introduces:** the number of different concepts that it's the first to show,
 // where all of those from one library count as one.
 pub spec fn load(course: Course, at: Int) -> Int { new_topics(course, at).size() }
