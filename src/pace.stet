@@ -129,6 +129,8 @@ pub fn overloads(course: Course, limit: Limit) -> List<Overload> {
   var overloads = List<Overload>()
   for at, concepts in new_concepts(course) {
     invariant overloads.size == overloaded(course, limit, at).size
+
+    // The overloaded lessons so far are listed in teaching order.
     invariant every i in 0..overloads.size {
       overloads[i].describes(course, overloaded(course, limit, at)[i])
     }

@@ -182,6 +182,7 @@ fn Pattern.match_nodes(self, tree: Tree) -> List<Bool> {
 
   var matches = tree.nodes.map(node => @labels.is_empty() or @labels.has(node.label))
   for done, condition in @conditions {
+    // Each condition rules out more of the nodes.
     invariant every at in 0..matches.size { matches[at] == @meets_first(done, tree, at) }
 
     if not matches.has(true) { break }

@@ -78,7 +78,6 @@ proof fn stays_necessary(
   } by {
     dropping_adds_to_later_loads(short, later)
     dropping_adds_to_later_loads(broken, dropped)
-    prove not pace.is_worsened(whole, short, at, limit)
 
     // Only a lesson after the missing one can be overloaded by its loss.
     prove at >= later
