@@ -249,6 +249,12 @@ fn Libraries.first_bindings(self, bindings: [Binding]) -> Map<Text, Binding> {
 
 // Gives what a binding imports, if that's a listed library or something from one.
 fn Libraries.imported_by(self, binding: Binding) -> Text? {
+  claim every name: Text {
+    (result == name)
+      == (binding.origin == name
+        and ((@listed.has(name) and not name.has('.')) or library_of(name, @listed) is not none))
+  }
+
   origin = try binding.origin
   if @listed.has(first_part(origin)) { origin } else { none }
 }
