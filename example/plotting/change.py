@@ -1,0 +1,2 @@
+"""Print how much the reading changed each day."""
+print(np.diff(readings))

@@ -1,0 +1,3 @@
+"""Plot the readings of your own sensor."""
+plt.plot(np.loadtxt("mine.csv"))
+plt.show()

@@ -1,0 +1,4 @@
+import matplotlib.pyplot
+
+matplotlib.pyplot.plot(readings)
+matplotlib.pyplot.show()
