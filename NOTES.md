@@ -1,8 +1,7 @@
 # Notes
 
 ## Open questions about the spec
-- **Should a library name count inside a type annotation?** Nothing else does, so `def f(a: np.ndarray)` neither teaches nor needs `numpy.ndarray`, and is only a `type-hint`. The alternative is to make library names an exception.
-- **Should a short name that no file has be refused, as a library that none imports is?** It's accepted, as one of the owner's cases needs. So the slip `numpy as pn` is no better than plain `numpy`, and `np.diff` goes unseen in a fragment that has no import.
+- **Should a solution that's kept in a folder of examples be one of them?** The ticket takes every `.py` file there, but then that exercise could never have an early use, against rule 1. So a folder leaves out each exercise's `solution`. The alternative is to refuse such a folder.
 
 ## Rules that must always hold
 1. A concept counts as taught only when a lesson's example shows it, or it's declared as prior knowledge. A model solution teaches nothing.
@@ -19,6 +18,8 @@
 12. How a library name is imported or shortened never changes which concept it is.
 13. An import alone, or a file's own variable, never teaches a library name.
 14. A proposed course never sets an exercise before the library names that it uses are taught.
+15. A folder gives the same answers as listing its examples by hand, sorted by character code.
+16. No answer depends on the order in which a folder's files were made.
 
 ## Other rules
 - A lesson's exercises come after all of its examples, so they may use what it introduces.
@@ -29,11 +30,13 @@
 - Joining or repeating a list, as in `[0] * n`, is arithmetic.
 - A combination is a concept of its own. Two loops side by side don't teach nested loops.
 - Comments and a file's own docstring have no concepts, so a solution can state its task there.
-- Syntax and library names count wherever they're written, even in a `case` or in code that would never run, but not inside a type annotation.
+- Syntax and library names count wherever they're written, even in a `case` or in code that would never run, but syntax doesn't count inside a type annotation.
+- A library name inside a type annotation doesn't count. So `def f(a: np.ndarray)` neither teaches nor needs `numpy.ndarray`, and doesn't use the short name `np`.
 - A library name is reported at the line where its run of dotted names begins, even in a decorator. On one line, library names come after the other concepts, sorted by character code.
 - A module inside a library is a library name too, so `help(plt)` uses `matplotlib.pyplot`. Assigning to a name after a dot, as in `np.pi = 3`, uses it.
 - Whatever binds a name gives it a meaning, including a `for`, a `with`, an `except`, a `case` and a method's `def`. `del`, `global` and `nonlocal` give it none, and don't use it. A relative import is never from a library.
 - An entry of `libraries` is written as it would be after `import`, with one module, and may be repeated. It gives a meaning to its library's name too, so `numpy.linalg as numpy` is refused.
+- A short name is refused unless some example or solution imports exactly its module under that name, or uses the name without giving it a meaning. Using it alone, as in `help(np)`, will do. A library that no file imports is reported first.
 - With `numpy` listed, none of the workshop's own concepts may begin with `numpy.`. One may be called `numpy`, and then counts apart from the library's names.
 - `skip` reports a lesson that's overloaded anyway only if skipping adds to it. A concept that's lost or moved isn't itself a problem, and doesn't change the exit code.
 - A lesson is necessary if leaving it out would leave a wanted exercise with an untaught concept, or would overload a later lesson. No lesson of a proposed course can be left out, but another choice of lessons may be shorter.
@@ -46,4 +49,8 @@
 - A name in a pattern or in `libraries`, or a library name in `prior_knowledge`, is respelled as Python respells names, so the micro sign and the Greek µ are the same.
 - A notebook's JSON is read as Python's json module reads it, so it may have `NaN` or a repeated key.
 - A listed path can't have `..` as a part, even if it stays inside the folder, and that's the reason given even for a notebook. A link may have one, but leads outside if it leaves the folder at all, even to come back.
+- A folder's examples are the files directly in it whose names end in `.py`, in any letter case, and don't begin with a dot. A folder that has none is refused.
+- A folder leaves out the solution of any exercise, in any lesson, whatever path or link leads to it. A copy of a solution is an example, and so is a solution that `examples` lists by name.
+- An entry of `examples` is a folder if it leads to one, whatever it's called. `.` is the workshop's own. Inside a folder, a link to a folder is passed over as a folder is, but a link named like an example is refused if it's broken or leads outside.
+- An example in a folder is refused if its name has control characters or isn't UTF-8, as it would be in workshop.json.
 - A workshop's files are plain Python, so IPython's `%` commands aren't supported. The first file that's a notebook, or can't be read or parsed, stops the command.
