@@ -959,3 +959,156 @@ test "with libraries too, check, skip and plan print what the model does" (seed:
     expect_printout(run_command("plan w {shlex.join(wanted)}"), draft.plan(wanted))
   })
 }
+
+// Writes these files, and a workshop.json that has these lessons.
+fn write_files(
+  lessons: [Text],
+  files: [(Str, Str)],
+  prior: Str = "number string assignment call",
+  more_fields: Str = "",
+) {
+  for (file, text) in files { write_file("w/{file}", text) }
+  known = json_list(prior.words().list())
+  write_file(
+    "w/workshop.json",
+    "\{{more_fields} \"prior_knowledge\": {known}, \"lessons\": [{lessons.join(", ")}]}",
+  )
+}
+
+// Each exercise has a name and the path of its solution.
+fn lesson_entry(name: Str, examples: [Str], exercises: [(Str, Str)] = []) -> Text {
+  listed =
+    exercises.map(((exercise, file)) => "\{\"name\": \"{exercise}\", \"solution\": \"{file}\"}")
+  "\{\"name\": \"{name}\", \"examples\": {json_list(examples)}, \"exercises\": [{listed.join(", ")}]}"
+}
+
+test "a folder stands for the examples in it" with scenarios {
+  with_workshop(() => {
+    write_files(
+      [lesson_entry("loops", ["loops"], [("total", "solutions/total.py")])],
+      [
+        ("loops/lists.py", "odds = [1, 3, 5]\n"),
+        ("loops/summing.py", "for n in odds:\n    total += n\n"),
+        ("loops/readings.csv", "day,reading\n1,3 mm\n"),
+        ("solutions/total.py", "total = 0\nfor n in [2, 4]:\n    total += n\n"),
+      ],
+    )
+    expect run_command("check w") == printed(0, ["0 early uses and 0 overloaded lessons."])
+  })
+}
+
+test "a folder's examples take its place in the list, sorted by character code" with scenarios {
+  with_workshop(() => {
+    write_files(
+      [lesson_entry("tour", ["z.py", "tour/", "a.py"])],
+      [
+        ("z.py", "import math\n"),
+        ("tour/a.py", "print(a[0])\n"),
+        ("tour/B.PY", "print(a[1:])\n"),
+        ("tour/2.py", "print(a - b)\n"),
+        ("tour/10.py", "print([a])\n"),
+        ("a.py", "print(a < b)\n"),
+      ],
+    )
+    expect run_command("check w --max-new 3") == printed(1, [
+      "lesson tour introduces 6 concepts, and the limit is 3: import, list, arithmetic, slicing, indexing, comparison",
+      "0 early uses and 1 overloaded lesson.",
+    ])
+  })
+}
+
+test "a folder's other files and folders teach nothing" with scenarios {
+  with_workshop(() => {
+    write_files(
+      [
+        lesson_entry("lists", ["day1/lists"], [("tail", "solutions/tail.py")]),
+        lesson_entry("loops", ["day1/loops/"]),
+      ],
+      [
+        ("day1/lists/make.py", "odds = [1, 3, 5]\n"),
+        ("day1/lists/old/slices.py", "print(odds[1:])\n"),
+        ("day1/lists/older.py/slices.py", "print(odds[1:])\n"),
+        ("day1/lists/.draft.py", "print(odds[0])\n"),
+        ("day1/lists/make.py.bak", "for n in odds:\n    print(n)\n"),
+        ("day1/lists/make.ipynb", notebook("odds[0]")),
+        ("day1/loops/each.py", "for n in odds:\n    print(n)\n"),
+        ("solutions/tail.py", "print(odds[0])\nfor n in odds[1:]:\n    print([n])\n"),
+      ],
+    )
+    expect run_command("check w") == printed(1, [
+      "solutions/tail.py:1: exercise tail needs indexing, which no lesson teaches",
+      "solutions/tail.py:2: exercise tail needs slicing, which no lesson teaches",
+      "solutions/tail.py:2: exercise tail needs for-loop, which isn't taught until lesson loops",
+      "3 early uses and 0 overloaded lessons.",
+    ])
+  })
+}
+
+test "a folder's examples import libraries and teach their names" with scenarios {
+  with_workshop(() => {
+    write_files(
+      [
+        lesson_entry("first", ["first"]),
+        lesson_entry("arrays", ["arrays"], [("own-plot", "solutions/own-plot.py")]),
+        lesson_entry("files", ["files.py"]),
+        lesson_entry("plots", ["plots"], [("spread", "solutions/spread.py")]),
+      ],
+      [
+        ("first/load.py", "import numpy as np\nprint(np.loadtxt('a.csv'))\n"),
+        ("arrays/1_load.py", "data = np.loadtxt('a.csv')\n"),
+        ("arrays/2_stats.py", "print(np.std(data, axis=0), np.mean(data))\n"),
+        (
+          "solutions/own-plot.py",
+          "from matplotlib.pyplot import plot, show\nplot(np.std(data, axis=0))\nshow()\n",
+        ),
+        ("files.py", "import glob\nprint(glob.glob('*.csv'))\n"),
+        (
+          "plots/line.py",
+          "import matplotlib.pyplot\nmatplotlib.pyplot.plot(data)\nmatplotlib.pyplot.show()\n",
+        ),
+        ("solutions/spread.py", "print(numpy.std(numpy.loadtxt('b.csv')))\n"),
+      ],
+      basics,
+      `"libraries": ["numpy as np", "matplotlib.pyplot", "glob"],`,
+    )
+    expect run_command("plan w own-plot spread --max-new 2") == printed(0, [
+      "1. lesson arrays: numpy (loadtxt, mean, std), keyword-argument",
+      "2. exercise spread",
+      "3. lesson plots: matplotlib (pyplot.plot, pyplot.show)",
+      "4. exercise own-plot",
+      "This takes 2 of 4 lessons.",
+    ])
+  })
+}
+
+test "a folder that gives no example is refused" with scenarios {
+  with_workshop(() => {
+    write_files(
+      [
+        lesson_entry("filters", ["intro.py"], [("one", "intro.py")]),
+        lesson_entry("second", ["intro.py", "tables"]),
+      ],
+      [
+        ("intro.py", "x = 1\n"),
+        ("tables/readings.csv", "1,2\n"),
+        ("tables/old/load.py", "x = 2\n"),
+      ],
+    )
+    expect_all_refuse("tables: the folder has no examples")
+  })
+}
+
+test "an example that's refused is named with its folder" with scenarios {
+  with_workshop(() => {
+    write_files(
+      [lesson_entry("filters", [each("loops", "loops/")], [("one", "one.py")])],
+      [("loops/a.py", "x = 1\n"), ("loops/b.py", "x = 1\nfor n in\n"), ("one.py", "")],
+    )
+    expect_all_refuse("loops/b.py:2: invalid syntax")
+    write_file("w/loops/b.py", notebook("x = 1"))
+    expect run_command("check w") == refused_as_notebook("loops/b.py")
+    write_file("w/loops/b\n.py", "")
+    expect run_command("check w")
+      == refused(`loops/b\x0a.py: an example's name has to be UTF-8, with no control characters`)
+  })
+}

@@ -1,4 +1,4 @@
-// Reads a workshop's folder: workshop.json, and the Python files that it names.
+// Reads a workshop's folder: workshop.json, and the Python files and folders that it names.
 import io
 import json { Json }
 import ./catalog { Catalog, Definition }
@@ -132,12 +132,46 @@ fn Reader.read_lesson(edit self, entry: LessonEntry) -> Lesson {
 
   Lesson {
     name: entry.name,
-    shown: entry.examples.flat_map(file => @read_concepts(file)),
+    shown: entry.examples.flat_map(listed => {
+      @examples_for(listed).flat_map(file => @read_concepts(file))
+    }),
     exercises: entry.exercises.map(exercise => Exercise {
       name: exercise.name,
       needs: @read_concepts(exercise.solution),
     }),
   }
+}
+
+// Lists the files that an entry of `examples` stands for.
+fn Reader.examples_for(self, listed: Name) -> List<Name> {
+  if not is_folder(@folder, listed) { return [listed] }
+
+  file_names = access(@folder, listed, path => io.list_names(path))
+  prefix = without_final_slashes(listed)
+  var examples = List<Name>()
+  for name in file_names.filter(name => has_example_name(name)).sorted() {
+    file = "{prefix}/{name}"
+    if is_folder(@folder, file) { continue }
+    examples.push(Name.of(file) else fail InvalidWorkshop {
+      message: "{file}: an example's name has to be UTF-8, with no control characters",
+    })
+  }
+
+  if examples.is_empty() {
+    fail InvalidWorkshop { message: "{listed}: the folder has no examples" }
+  }
+
+  examples
+}
+
+fn has_example_name(name: Str) -> Bool {
+  name.lower_ascii().ends_with(".py") and not name.starts_with(".")
+}
+
+fn without_final_slashes(path: Str) -> Str {
+  var rest = path
+  while rest.strip_suffix("/") is some(shorter) { rest = shorter }
+  rest
 }
 
 fn Reader.read_concepts(edit self, file: Name) -> List<Occurrence> {
@@ -176,14 +210,23 @@ fn has_notebook_name(file: Str) -> Bool {
   name.lower_ascii().ends_with(".ipynb")
 }
 
-fn read_file(folder: Path, file: Str) -> List<u8> {
+// A path that can't be looked up is taken for a file's, so that it's refused when that's read.
+fn is_folder(folder: Path, file: Str) -> Bool {
+  stat = access(folder, file, path => io.stat(path)) catch InvalidWorkshop(_) { return false }
+  stat?.kind == :folder
+}
+
+fn read_file(folder: Path, file: Str) -> List<u8> { access(folder, file, path => io.read(path)) }
+
+// Calls `use` on a file or a folder, unless its path or a link leads outside the workshop's folder.
+fn access<T: Owned>(folder: Path, file: Str, use: fn(Path) -> T fails io.Error) -> T {
   path = folder.resolve_inside(file) catch _ {
     fail invalid_manifest("{file} isn't inside the workshop's folder")
   }
 
   route = links.route(folder, file)
   if route == :outside { fail link_refusal(file) }
-  io.read(path) catch e {
+  use(path) catch e {
     if route == :unsure and e.reason == :denied { fail link_refusal(file) }
     fail InvalidWorkshop { message: "{e.unquoted()}" }
   }

@@ -161,3 +161,45 @@ test "a file that's inside but may not be read isn't said to lead outside" {
   file_details.chmod("w/a.py", 0)
   for file in ["a.py", "b.py"] { expect refusal(file, false) == "w/{file}: access is denied" }
 }
+
+test "a folder may be spelled in any way that a file may, and have any name" {
+  for folder in ["w", "w/d", "w/d.py", "w/d.ipynb"] { write("{folder}/a.py", "for") }
+  link("w/linked", "d")
+  for listed in [".", "d", "./d", "d/.", "/here/w", "/here/w/d", "linked", "d.py", "d.ipynb"] {
+    for end in ["", "/", "//"] {
+      expect refusal("{listed}{end}", false) == "{listed}/a.py:1: invalid syntax"
+    }
+  }
+}
+
+test "a folder is refused for its path, its link or its mode, and as a solution" {
+  for folder in ["w/d", "w/closed", "w2"] { write("{folder}/a.py", "") }
+  link("w/out", "../w2")
+  file_details.chmod("w/closed", 0)
+  expect refusal("d/../d", false) == "workshop.json: d/../d: a path can't contain .."
+  expect refusal("/here/w2", false) == "workshop.json: /here/w2 isn't inside the workshop's folder"
+  expect refusal("out/", false) == outside("out/")
+  expect refusal("closed", false) == "w/closed: access is denied"
+  expect refusal("missing/", false) == "w/missing: no such file or folder"
+  expect refusal("d", true) == "w/d: it's a folder"
+}
+
+test "a link in a folder is refused as a listed one is, but only if it's named like an example" {
+  for file in ["w/d/a.py", "w/e/a.py", "w/closed.py", "w2/a.py"] { write(file, "") }
+  write("w/broken.py", "for")
+  file_details.chmod("w/closed.py", 0)
+  (target, expected) = each<(Text, Text?)>(
+    ("a.py", none),
+    ("../e", none),
+    ("../broken.py", "d/b.py:1: invalid syntax"),
+    ("../closed.py", "w/d/b.py: access is denied"),
+    ("missing.py", "w/d/b.py: no such file or folder"),
+    ("../../w2/a.py", outside("d/b.py")),
+    ("../../w2", outside("d/b.py")),
+  )
+
+  for name in ["b.csv", ".b.py", "b\n"] { link("w/d/{name}", target) }
+  expect refusal("d", false) is none
+  link("w/d/b.py", target)
+  expect refusal("d", false) == expected
+}
