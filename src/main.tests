@@ -1094,7 +1094,9 @@ test "a folder that gives no example is refused" with scenarios {
         ("tables/old/load.py", "x = 2\n"),
       ],
     )
-    expect_all_refuse("tables: the folder has no examples")
+    expect_all_refuse(
+      "tables: the folder has no examples, which are .py files other than solutions"
+    )
   })
 }
 
@@ -1110,5 +1112,29 @@ test "an example that's refused is named with its folder" with scenarios {
     write_file("w/loops/b\n.py", "")
     expect run_command("check w")
       == refused(`loops/b\x0a.py: an example's name has to be UTF-8, with no control characters`)
+  })
+}
+
+test "a solution that's kept in a folder teaches nothing, unless it's listed by name"
+    with scenarios {
+  with_workshop(() => {
+    files: List<(Str, Str)> = [
+      ("lists/make.py", "odds = [1, 3, 5]\n"),
+      ("lists/tail.py", "print(odds[1:])\n"),
+      ("lists/first.py", "print(odds[0])\n"),
+    ]
+
+    later = lesson_entry("later", [], [("first", "./lists/first.py")])
+    write_files([lesson_entry("lists", ["lists"], [("tail", "lists/tail.py")]), later], files)
+    expect run_command("check w") == printed(1, [
+      "lists/tail.py:1: exercise tail needs slicing, which no lesson teaches",
+      "./lists/first.py:1: exercise first needs indexing, which no lesson teaches",
+      "2 early uses and 0 overloaded lessons.",
+    ])
+
+    write_file("w/lists/copy.py", "print(odds[0])\n")
+    lists = lesson_entry("lists", ["lists", "lists/tail.py"], [("tail", "lists/tail.py")])
+    write_files([lists, later], files)
+    expect run_command("check w") == printed(0, ["0 early uses and 0 overloaded lessons."])
   })
 }

@@ -59,7 +59,8 @@ pub fn load(folder: Path, limit: Limit?) -> Workshop {
   }
 
   manifest.check_names(libraries)
-  var reader = Reader { folder, catalog, libraries, imported: Set() }
+  solutions = manifest.solutions(folder)
+  var reader = Reader { folder, catalog, libraries, solutions, imported: Set() }
   for at, entry in manifest.lessons {
     invariant course.lessons.size == at
       and every i in 0..at { course.lessons[i].name == manifest.lessons[i].name }
@@ -120,8 +121,23 @@ fn Manifest.check_names(self, libraries: Libraries) {
   }
 }
 
-// `imported` has each library that the files read so far import.
-type Reader { folder: Path, catalog: Catalog, libraries: Libraries, imported: Set<Text> }
+// A file is known by this, whatever path or link leads to it.
+type FileId { device: Int, inode: Int }
+
+fn FileId.new(stat: io.Stat) -> FileId { FileId { device: stat.device, inode: stat.inode } }
+
+fn Manifest.solutions(self, folder: Path) -> Set<FileId> {
+  files = @lessons.flat_map(lesson => lesson.exercises.map(exercise => exercise.solution))
+  Set.of(files.filter_map(file => look_up(folder, file).map(stat => FileId(stat))))
+}
+
+type Reader {
+  folder: Path,
+  catalog: Catalog,
+  libraries: Libraries,
+  solutions: Set<FileId>,
+  imported: Set<Text>,  // Each library that the files read so far import.
+}
 
 fn Reader.read_lesson(edit self, entry: LessonEntry) -> Lesson {
   claim if succeeds {
@@ -142,23 +158,30 @@ fn Reader.read_lesson(edit self, entry: LessonEntry) -> Lesson {
   }
 }
 
-// Lists the files that an entry of `examples` stands for.
+// Lists the files that an entry of `examples` stands for. A folder leaves out the solutions that
+// are kept in it, or each would teach all that its own exercise needs.
 fn Reader.examples_for(self, listed: Name) -> List<Name> {
-  if not is_folder(@folder, listed) { return [listed] }
+  if look_up(@folder, listed)?.kind != :folder { return [listed] }
 
   file_names = access(@folder, listed, path => io.list_names(path))
   prefix = without_final_slashes(listed)
   var examples = List<Name>()
   for name in file_names.filter(name => has_example_name(name)).sorted() {
     file = "{prefix}/{name}"
-    if is_folder(@folder, file) { continue }
+    if look_up(@folder, file) is some(stat)
+        and (stat.kind == :folder or @solutions.has(FileId(stat))) {
+      continue
+    }
+
     examples.push(Name.of(file) else fail InvalidWorkshop {
       message: "{file}: an example's name has to be UTF-8, with no control characters",
     })
   }
 
   if examples.is_empty() {
-    fail InvalidWorkshop { message: "{listed}: the folder has no examples" }
+    fail InvalidWorkshop {
+      message: "{listed}: the folder has no examples, which are .py files other than solutions",
+    }
   }
 
   examples
@@ -210,10 +233,9 @@ fn has_notebook_name(file: Str) -> Bool {
   name.lower_ascii().ends_with(".ipynb")
 }
 
-// A path that can't be looked up is taken for a file's, so that it's refused when that's read.
-fn is_folder(folder: Path, file: Str) -> Bool {
-  stat = access(folder, file, path => io.stat(path)) catch InvalidWorkshop(_) { return false }
-  stat?.kind == :folder
+// Gives none if the path can't be looked up. It's refused later, when its turn comes to be read.
+fn look_up(folder: Path, file: Str) -> io.Stat? {
+  access(folder, file, path => io.stat(path)) catch InvalidWorkshop(_) { none }
 }
 
 fn read_file(folder: Path, file: Str) -> List<u8> { access(folder, file, path => io.read(path)) }

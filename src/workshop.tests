@@ -203,3 +203,27 @@ test "a link in a folder is refused as a listed one is, but only if it's named l
   link("w/d/b.py", target)
   expect refusal("d", false) == expected
 }
+
+test "a folder leaves out a solution, whatever path or link leads to it" {
+  for file in ["w/kept/a.py", "w/b.py"] { write(file, "") }
+  io.make_folders("w/linking")
+  link("w/linking/a.py", "../b.py")
+  link("w/to_file.py", "kept/a.py")
+  link("w/to_folder", "kept")
+  (folder, solution) = each<(Name, Name)>(
+    ("kept", "kept/a.py"),
+    ("./kept/", "kept//a.py/."),
+    ("kept", "/here/w/kept/a.py"),
+    ("kept", "to_file.py"),
+    ("kept", "to_folder/a.py"),
+    ("to_folder", "kept/a.py"),
+    ("linking", "b.py"),
+  )
+
+  exercises = [ExerciseEntry { name: "b", solution }]
+  lessons = [LessonEntry { name: "a", examples: [folder], exercises }]
+  write("w/workshop.json", json.encode(Manifest { lessons }))
+  expect load("w", none) fails InvalidWorkshop {
+    message: "{folder}: the folder has no examples, which are .py files other than solutions",
+  }
+}
