@@ -1138,3 +1138,21 @@ test "a solution that's kept in a folder teaches nothing, unless it's listed by 
     expect run_command("check w") == printed(0, ["0 early uses and 0 overloaded lessons."])
   })
 }
+
+test "with folders, commands print what the model does, whatever order the files were made in" (
+  seed: u64,
+  has_libraries: Bool,
+) with scenarios {
+  var rng = random.new(seed)
+  var draft = printouts.draw(edit rng, has_libraries, has_folders: true)
+  var files = draft.files.entry_list()
+  rng.shuffle(edit files)
+  draft.files = Map.of(files, file => (file.key, file.value))
+  skipped = printouts.draw_names(edit rng, draft.course.lessons.size)
+  wanted = printouts.draw_names(edit rng, draft.exercises().size)
+  with_draft(draft, () => {
+    expect_printout(run_command("check w"), draft.check())
+    expect_printout(run_command("skip w {shlex.join(skipped)}"), draft.skip(skipped))
+    expect_printout(run_command("plan w {shlex.join(wanted)}"), draft.plan(wanted))
+  })
+}

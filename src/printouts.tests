@@ -2,6 +2,7 @@
 // model follows README.md and NOTES.md, and calls none of the program's code.
 import random { Rng }
 import ./course { Course, Exercise, Lesson, Occurrence }
+import ./names { Name }
 import ./sketches { Idea, LessonSketch, Sketch, is_taught }
 
 // `concepts` has the one that each idea stands for.
@@ -14,13 +15,19 @@ const similar_names: List<Text> = ["sum 2", "sum", "Sum", "su", "sum ", "sum,su"
 
 fn name_at(at: Int) -> Text { similar_names.get(at) else "sum {at}" }
 
+// A folder's examples, in order of character code. There are as many as a lesson can have ideas.
+const example_names: List<Text> = ["10.py", "9.Py", "B.PY", "a.py"]
+
+// None of these is one of its folder's examples.
+const other_names: List<Text> = [".a.py", "a.py.bak", "a.ipynb", "apy", "old/a.py", "old.py/a.py"]
+
 fn draw_ideas(edit rng: Rng, most: Int) -> List<Idea> {
   List.filled_by(rng.between(0, most), _ => Idea.all[rng.below(Idea.all.size)])
 }
 
 // Little is known at the start and lessons are short, so that plans take several of them. There's
 // always an exercise.
-pub fn draw(edit rng: Rng, has_libraries: Bool = false) -> Draft {
+pub fn draw(edit rng: Rng, has_libraries: Bool = false, has_folders: Bool = false) -> Draft {
   var lessons =
     List.filled_by(rng.between(1, 6), _ => LessonSketch { shown: draw_ideas(edit rng, 4) })
   for _ in 0..rng.between(1, 8) {
@@ -29,13 +36,13 @@ pub fn draw(edit rng: Rng, has_libraries: Bool = false) -> Draft {
 
   sketch = Sketch { prior: draw_ideas(edit rng, 1), lessons }
   if not has_libraries {
-    return Draft(sketch, rng.between(1, 3), Idea.all.map(idea => Text(idea.name)))
+    return Draft(sketch, rng.between(1, 3), Idea.all.map(idea => Text(idea.name)), has_folders)
   }
 
   // The library a has the name of an idea, and x1 begins as x does.
   owners: List<Text> = ["", "", "x.", "x.", "x.sub.", "x1.", "a."]
   concepts = Idea.all.map(idea => owners[rng.below(owners.size)] + idea.name)
-  Draft(sketch, rng.between(1, 2), concepts)
+  Draft(sketch, rng.between(1, 2), concepts, has_folders)
 }
 
 // They come in any order, and may repeat.
@@ -44,7 +51,8 @@ pub fn draw_names(edit rng: Rng, count: Int) -> List<Text> {
 }
 
 // Each concept is the workshop's own or a library's, and a line that has just its name shows it.
-fn Draft.new(sketch: Sketch, limit: Int, concepts: [Text]) -> Draft {
+// With folders, a lesson that has examples keeps them in one, along with its solutions.
+fn Draft.new(sketch: Sketch, limit: Int, concepts: [Text], has_folders: Bool) -> Draft {
   var draft = Draft { course: Course { prior: Set(), lessons: [] }, limit, concepts, files: Map() }
   for idea in sketch.prior { draft.course.prior.add(concepts[Int(idea)]) }
   if not draft.libraries().is_empty() { draft.course.prior.extend(["import", "attribute"]) }
@@ -53,15 +61,24 @@ fn Draft.new(sketch: Sketch, limit: Int, concepts: [Text]) -> Draft {
   for at, sketched in sketch.lessons {
     var lesson = Lesson { name: name_at(at), shown: [], exercises: [] }
     var examples = List<Text>(), exercises = List<Text>()
-    for ideas in sketched.shown.chunks(2) {
-      examples.push("\"{draft.next_file()}\"")
-      lesson.shown.append(draft.add_file(ideas))
+    var folder = ""
+    if has_folders and not sketched.shown.is_empty() {
+      folder = "lesson {at}/"
+      examples.push("\"{folder}\"")
+      lesson.shown = draft.add_folder(folder, sketched.shown)
+    } else {
+      for ideas in sketched.shown.chunks(2) {
+        file = draft.next_file()
+        examples.push("\"{file}\"")
+        lesson.shown.append(draft.add_file(file, ideas))
+      }
     }
 
     for needs in sketched.exercises {
       name = name_at(draft.exercises().size + exercises.size)
-      exercises.push("\{\"name\": \"{name}\", \"solution\": \"{draft.next_file()}\"}")
-      lesson.exercises.push(Exercise { name, needs: draft.add_file(needs) })
+      file = "{folder}solution {draft.next_file()}"
+      exercises.push("\{\"name\": \"{name}\", \"solution\": \"{file}\"}")
+      lesson.exercises.push(Exercise { name, needs: draft.add_file(file, needs) })
     }
 
     entries.push(
@@ -99,8 +116,17 @@ fn Draft.libraries(self) -> List<Text> {
 
 fn Draft.next_file(self) -> Text { "{@files.size}.py" }
 
-fn Draft.add_file(edit self, ideas: [Idea]) -> List<Occurrence> {
-  file = @next_file()
+fn Draft.add_folder(edit self, folder: Str, ideas: [Idea]) -> List<Occurrence> {
+  for name in other_names { _ = @add_file("{folder}{name}", Idea.all) }
+  var shown = List<Occurrence>()
+  for at, idea in ideas {
+    shown.append(@add_file("{folder}{example_names[at]}", [idea]))
+  }
+
+  shown
+}
+
+fn Draft.add_file(edit self, file: Name, ideas: [Idea]) -> List<Occurrence> {
   @files[file] = ideas.map(idea => "{@concepts[Int(idea)]}\n").join("")
     + @libraries().map(library => "import {library}\n").join("")
   var found = List<Occurrence>()
