@@ -7,6 +7,7 @@ import ./syntax { Binding, FileNames, Mention }
 
 pub type Libraries {
   pub readonly listed: Set<Text>,
+  short_names: Set<Text>,
   // The module that each library's name and short name stands for, in a file that doesn't bind it.
   usual_meanings: Map<Text, Text>,
 }
@@ -16,7 +17,7 @@ pub data UnclearImport { line: Size, reason: Text }
 
 // Each entry is a module, perhaps with a short name, as in "matplotlib.pyplot as plt".
 pub fn Libraries.new(entries: [Name]) -> Libraries {
-  var libraries = Libraries { listed: Set(), usual_meanings: Map() }
+  var libraries = Libraries { listed: Set(), short_names: Set(), usual_meanings: Map() }
   for entry in entries {
     (module, short_name) = parse_entry(entry)
       else fail InvalidEntry { reason: "\"{entry}\" isn't a module, or a module as a short name" }
@@ -24,7 +25,10 @@ pub fn Libraries.new(entries: [Name]) -> Libraries {
     library = first_part(module)
     libraries.listed.add(library)
     libraries.add_meaning(library, library)
-    if short_name is some(name) { libraries.add_meaning(name, module) }
+    if short_name is some(name) {
+      libraries.short_names.add(name)
+      libraries.add_meaning(name, module)
+    }
   }
 
   libraries
@@ -262,4 +266,31 @@ fn Libraries.imported_by(self, binding: Binding) -> Text? {
 // Lists the libraries that a file imports, whole or in part.
 pub fn imported_in(file: FileNames) -> List<Text> {
   file.bindings.filter_map(binding => binding.origin.map(origin => Text(first_part(origin))))
+}
+
+// Lists the short names that a file imports their modules under, or uses for them.
+pub fn Libraries.short_names_in(self, file: FileNames) -> List<Text> {
+  bound = Set.of(file.bindings.map(binding => binding.name))
+  imported = file.bindings
+    .filter(binding => binding.origin == @usual_meanings.get(binding.name))
+    .map(binding => binding.name)
+  used = file.mentions.filter(mention => not bound.has(mention.first)).map(mention => mention.first)
+  (imported + used).filter(name => @short_names.has(name))
+}
+
+// Fails for the first library that no file imports, or else the first short name that none has.
+pub fn Libraries.check_spelling(self, imported: Set<Text>, short_names_found: Set<Text>) {
+  for library in @listed {
+    if not imported.has(library) {
+      fail InvalidEntry { reason: "no file imports {library}, so it may be misspelled" }
+    }
+  }
+
+  for name, module in @usual_meanings {
+    if @short_names.has(name) and not short_names_found.has(name) {
+      fail InvalidEntry {
+        reason: "no file imports {module} as {name} or uses {name} for it, so it may be misspelled",
+      }
+    }
+  }
 }

@@ -787,11 +787,45 @@ test "any file may be the one that imports a library, whole or in part" with sce
       for (example, solution) in [(code, ""), ("", code)] {
         write_workshop(["scipy.signal as s"], basics, [
           ("a", example, [("b", solution)]),
-          ("c", "", []),
+          ("c", "s.detrend", []),
         ])
         expect run_command("check w").exit_code == 0
       }
     }
+  })
+}
+
+fn short_name_refusal(module: Str, name: Str) -> Text {
+  "workshop.json: libraries: no file imports {module} as {name} or uses {name} for it, so it may be misspelled"
+}
+
+test "a short name that no file imports or uses is refused" with scenarios {
+  with_workshop(() => {
+    lessons: List<Written> = [
+      ("filters", "import numpy as np\nprint(np.zeros(3))", [("one", "print(np.diff(data))")]),
+    ]
+
+    write_workshop(["numpy as pn"], basics, lessons)
+    expect_all_refuse(short_name_refusal("numpy", "pn"))
+    write_workshop(["numpy as np", "numpy as pn"], basics, lessons)
+    expect_all_refuse(short_name_refusal("numpy", "pn"))
+  })
+}
+
+test "any file may be the one that has a short name, and a library name in an annotation doesn't count"
+    with scenarios {
+  with_workshop(() => {
+    write_workshop(plotting, "{basics} function-definition type-hint", [
+      (
+        "intro",
+        "import numpy\nfrom matplotlib import pyplot as plt\ndef show(a: numpy.ndarray):\n    print(a)",
+        [("kind", "def kind(a: np.matrix):\n    print(isinstance(a, np.ndarray))")],
+      ),
+    ])
+    expect run_command("check w") == printed(1, [
+      "kind.py:2: exercise kind needs numpy.ndarray, which no lesson teaches",
+      "1 early use and 0 overloaded lessons.",
+    ])
   })
 }
 
@@ -801,7 +835,7 @@ fn own_concept(name: Str, pattern: Str) -> Text {
 
 test "a workshop's own concept can't be named like a name under a listed library" with scenarios {
   with_workshop(() => {
-    lessons: List<Written> = [("filters", "import numpy", [("one", "")])]
+    lessons: List<Written> = [("filters", "import numpy as np", [("one", "")])]
     for name in ["numpy.diff", "numpy.fancy-index"] {
       write_workshop(["numpy as np"], basics, lessons, own_concept(name, "Slice"))
       expect_all_refuse(
@@ -871,7 +905,7 @@ test "skip names each library name in full, and one more from a library adds not
 
 test "plan keeps the lessons that teach the library names, and groups them" with scenarios {
   with_workshop(() => {
-    write_workshop(plotting + ["glob"], basics, [
+    lessons: List<Written> = [
       ("first", "import numpy as np\nprint(np.loadtxt('a.csv'))", []),
       (
         "arrays",
@@ -889,7 +923,13 @@ test "plan keeps the lessons that teach the library names, and groups them" with
         "import matplotlib.pyplot\nmatplotlib.pyplot.plot(data)\nmatplotlib.pyplot.show()",
         [("spread", "print(numpy.std(numpy.loadtxt('b.csv')))")],
       ),
-    ])
+    ]
+
+    write_workshop(plotting + ["glob"], basics, lessons)
+    expect run_command("plan w own-plot spread --max-new 2")
+      == refused(short_name_refusal("matplotlib.pyplot", "plt"))
+
+    write_workshop(["numpy as np", "matplotlib.pyplot", "glob"], basics, lessons)
     expect run_command("plan w own-plot spread --max-new 2") == printed(0, [
       "1. lesson arrays: numpy (loadtxt, mean, std), keyword-argument",
       "2. exercise spread",

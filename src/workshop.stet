@@ -60,7 +60,7 @@ pub fn load(folder: Path, limit: Limit?) -> Workshop {
 
   manifest.check_names(libraries)
   solutions = manifest.solutions(folder)
-  var reader = Reader { folder, catalog, libraries, solutions, imported: Set() }
+  var reader = Reader { folder, catalog, libraries, solutions }
   for at, entry in manifest.lessons {
     invariant course.lessons.size == at
       and every i in 0..at { course.lessons[i].name == manifest.lessons[i].name }
@@ -70,8 +70,8 @@ pub fn load(folder: Path, limit: Limit?) -> Workshop {
     course.lessons.push(reader.read_lesson(entry))
   }
 
-  if libraries.listed.difference(reader.imported).keys().first() is some(library) {
-    fail invalid_manifest("libraries: no file imports {library}, so it may be misspelled")
+  libraries.check_spelling(reader.imported, reader.short_names) catch e {
+    fail invalid_manifest("libraries: {e.reason}")
   }
 
   prove every i, exercise in course.exercises() {
@@ -136,7 +136,8 @@ type Reader {
   catalog: Catalog,
   libraries: Libraries,
   solutions: Set<FileId>,
-  imported: Set<Text>,  // Each library that the files read so far import.
+  imported: Set<Text> = Set(),     // Each library that the files read so far import.
+  short_names: Set<Text> = Set(),  // Each short name that they import or use for its module.
 }
 
 fn Reader.read_lesson(edit self, entry: LessonEntry) -> Lesson {
@@ -216,6 +217,7 @@ fn Reader.read_concepts(edit self, file: Name) -> List<Occurrence> {
     }
 
     @imported.extend(imported_in(file_names))
+    @short_names.extend(@libraries.short_names_in(file_names))
     sightings.append(used)
     sightings.sort_by(sighting => sighting.line)  // On each line, library names stay last.
   }
