@@ -11,6 +11,7 @@ pub type Libraries {
   // The module that each library's name and short name stands for, in a file that doesn't bind it.
   usual_meanings: Map<Text, Text>,
 }
+  claim every name in @short_names { @usual_meanings.has(name) }
 
 pub data InvalidEntry { reason: Text }
 pub data UnclearImport { line: Size, reason: Text }
@@ -26,8 +27,8 @@ pub fn Libraries.new(entries: [Name]) -> Libraries {
     libraries.listed.add(library)
     libraries.add_meaning(library, library)
     if short_name is some(name) {
-      libraries.short_names.add(name)
       libraries.add_meaning(name, module)
+      libraries.short_names.add(name)
     }
   }
 
@@ -268,8 +269,20 @@ pub fn imported_in(file: FileNames) -> List<Text> {
   file.bindings.filter_map(binding => binding.origin.map(origin => Text(first_part(origin))))
 }
 
+// The file imports the module that's listed for a name under that name, or uses the name for it.
+spec fn Libraries.imports_or_uses(self, file: FileNames, name: Text) -> Bool {
+  @usual_meanings.get(name) is some(module)
+    and ((any binding in file.bindings { binding.name == name and binding.origin == module })
+      or ((any mention in file.mentions { mention.first == name })
+        and @stands_for(name, module, file.bindings)))
+}
+
 // Lists the short names that a file imports their modules under, or uses for them.
 pub fn Libraries.short_names_in(self, file: FileNames) -> List<Text> {
+  claim every name: Text {
+    result.has(name) == (@short_names.has(name) and @imports_or_uses(file, name))
+  }
+
   bound = Set.of(file.bindings.map(binding => binding.name))
   imported = file.bindings
     .filter(binding => binding.origin == @usual_meanings.get(binding.name))
@@ -280,6 +293,8 @@ pub fn Libraries.short_names_in(self, file: FileNames) -> List<Text> {
 
 // Fails for the first library that no file imports, or else the first short name that none has.
 pub fn Libraries.check_spelling(self, imported: Set<Text>, short_names_found: Set<Text>) {
+  claim succeeds == (imported.has_all(@listed) and short_names_found.has_all(@short_names))
+
   for library in @listed {
     if not imported.has(library) {
       fail InvalidEntry { reason: "no file imports {library}, so it may be misspelled" }
