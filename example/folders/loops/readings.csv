@@ -1,0 +1,3 @@
+day,reading
+1,3
+2,5
