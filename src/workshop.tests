@@ -146,7 +146,11 @@ test "a file is said to lead outside just if its links do, and is otherwise read
     file = pick(edit rng, ["one", "two", "d/one", "d/three", draw_path(edit rng, entries)])
     var expected: Text? = none
     _ = io.read(folder.resolve_inside(file)) catch io.Error(e) {
-      expected = if e.reason == :denied { outside(file) } else { e.unquoted() }
+      expected = match e.reason {
+        :denied => outside(file)
+        :is_folder if not is_solution => none  // Each folder here has the example a.py.
+        else => e.unquoted()
+      }
     }
 
     expect refusal(file, is_solution) == expected
