@@ -1,10 +1,10 @@
 # Notes
 
 ## Open questions about the spec
-- **Should a solution that's kept in a folder of examples be one of them?** The ticket takes every `.py` file there, but then that exercise could never have an early use, against rule 1. So a folder leaves out each exercise's `solution`. The alternative is to refuse such a folder.
+None.
 
 ## Rules that must always hold
-1. A concept counts as taught only when a lesson's example shows it, or it's declared as prior knowledge. A model solution teaches nothing.
+1. A concept counts as taught only when a lesson's example shows it, or it's declared as prior knowledge. A model solution teaches nothing, and a folder leaves out the solutions of all lessons. But a solution that `examples` lists by name is an example too, and teaches.
 2. Every use of a concept before it's taught is reported, and nothing else is called an early use.
 3. Each concept has at most one first introduction, and prior knowledge has none.
 4. A proposed course never sets an exercise before all its concepts are taught.
@@ -50,7 +50,7 @@
 - A notebook's JSON is read as Python's json module reads it, so it may have `NaN` or a repeated key.
 - A listed path can't have `..` as a part, even if it stays inside the folder, and that's the reason given even for a notebook. A link may have one, but leads outside if it leaves the folder at all, even to come back.
 - A folder's examples are the files directly in it whose names end in `.py`, in any letter case, and don't begin with a dot. A folder that has none is refused.
-- A folder leaves out the solution of any exercise, in any lesson, whatever path or link leads to it. A copy of a solution is an example, and so is a solution that `examples` lists by name.
+- A folder leaves out a solution whatever path or link leads to it. A copy of a solution is an example.
 - An entry of `examples` is a folder if it leads to one, whatever it's called. `.` is the workshop's own. Inside a folder, a link to a folder is passed over as a folder is, but a link named like an example is refused if it's broken or leads outside.
 - An example in a folder is refused if its name has control characters or isn't UTF-8, as it would be in workshop.json.
 - A workshop's files are plain Python, so IPython's `%` commands aren't supported. The first file that's a notebook, or can't be read or parsed, stops the command.

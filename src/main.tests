@@ -1179,6 +1179,28 @@ test "a solution that's kept in a folder teaches nothing, unless it's listed by 
   })
 }
 
+test "an earlier lesson's solution teaches in the lesson that lists it by name" with scenarios {
+  with_workshop(() => {
+    write_files(
+      [
+        lesson_entry("one", ["one"], [("copy", "two/recap.py")]),
+        lesson_entry("two", ["two", "two/recap.py"], [("again", "two/again.py")]),
+      ],
+      [
+        ("one/a.py", "print(x)\n"),
+        ("two/b.py", "print(y)\n"),
+        ("two/recap.py", "print(x[:])\n"),
+        ("two/again.py", "print(y[:])\n"),
+      ],
+      "call",
+    )
+    expect run_command("check w") == printed(1, [
+      "two/recap.py:1: exercise copy needs slicing, which isn't taught until lesson two",
+      "1 early use and 0 overloaded lessons.",
+    ])
+  })
+}
+
 test "with folders, commands print what the model does, whatever order the files were made in" (
   seed: u64,
   has_libraries: Bool,
