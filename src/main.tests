@@ -829,6 +829,64 @@ test "any file may be the one that has a short name, and a library name in an an
   })
 }
 
+fn fragment_refusal(place: Str, name: Str, origin: Str, importer: Str) -> Text {
+  "{place}: {name} may stand for {origin}, as it does in {importer}, so import it here"
+}
+
+test "a fragment is refused if it uses a name that another file imports as something else"
+    with scenarios {
+  with_workshop(() => {
+    write_workshop(["glob"], basics, [
+      (
+        "filters",
+        "from glob import glob\nprint(glob('*.csv'))",
+        [("one", "pattern = '*.txt'\nprint(glob(pattern))")],
+      ),
+    ])
+    expect_all_refuse(fragment_refusal("one.py:2", "glob", "glob.glob", "filters.py"))
+
+    write_workshop(["datetime"], basics, [
+      ("filters", "print(datetime.now())", [("one", "")]),
+      ("dates", "from datetime import datetime\nprint(datetime.now())", []),
+    ])
+    expect_all_refuse(fragment_refusal("filters.py:1", "datetime", "datetime.datetime", "dates.py"))
+
+    write_workshop(["numpy"], basics, [
+      (
+        "filters",
+        "import numpy as np\nx = np.zeros(3)",
+        [("one", "x = 1\nprint(x)\nprint(np.diff(x))")],
+      ),
+    ])
+    expect_all_refuse(fragment_refusal("one.py:3", "np", "numpy", "filters.py"))
+  })
+}
+
+test "a name that another file imports is accepted if it's listed, imported or the file's own"
+    with scenarios {
+  with_workshop(() => {
+    write_workshop(["datetime", "pathlib.Path as Path"], basics, [
+      (
+        "dates",
+        "from datetime import datetime\nprint(datetime.now())",
+        [("stamp", "from datetime import datetime\nstamp = datetime.now()")],
+      ),
+      (
+        "paths",
+        "from pathlib import Path\nprint(Path.home())",
+        [("home", "datetime = 'today'\nprint(Path.home(), datetime)")],
+      ),
+    ])
+    expect run_command("plan w stamp home") == printed(0, [
+      "1. lesson dates: datetime (datetime.now)",
+      "2. exercise stamp",
+      "3. lesson paths: pathlib (Path.home)",
+      "4. exercise home",
+      "This takes 2 of 2 lessons.",
+    ])
+  })
+}
+
 fn own_concept(name: Str, pattern: Str) -> Text {
   `"concepts": [{"name": "NAME", "patterns": ["?"]}],`.replace("NAME", name).replace("?", pattern)
 }
