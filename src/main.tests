@@ -1,5 +1,5 @@
 // These tests run the real main and the real Python, on a simulated disk.
-import random
+import random { Rng }
 import shlex
 import server/scenarios { CommandResult, run_command, write_file }
 import ./printouts { Draft, Printout }
@@ -884,6 +884,96 @@ test "a name that another file imports is accepted if it's listed, imported or t
       "4. exercise home",
       "This takes 2 of 2 lessons.",
     ])
+  })
+}
+
+// Each line gives a name a meaning. `origin` is what it imports from a listed library, if anything.
+table Meaning  | bound: Str | line: Str                      | origin: Str {
+  whole        | "np"       | "import numpy as np"           | "numpy"
+  inner_module | "np"       | "import numpy.ma as np"        | "numpy.ma"
+  unlisted     | "np"       | "import cupy as np"            | ""
+  variable     | "np"       | "np = 1"                       | ""
+  library      | "glob"     | "import glob"                  | "glob"
+  namesake     | "glob"     | "from glob import glob"        | "glob.glob"
+  parameter    | "glob"     | "lambda glob: 1"               | ""
+  renamed      | "d"        | "from numpy import diff as d"  | "numpy.diff"
+  nested       | "d"        | "if a: from numpy import d"    | "numpy.d"
+  relative     | "d"        | "from .numpy import diff as d" | ""
+}
+
+// It uses a name on each of its first lines, and then gives some names a meaning.
+type Script { name: Text, used: List<Text>, meanings: List<Meaning> }
+
+fn draw_script(edit rng: Rng, name: Str) -> Script {
+  names: List<Text> = ["np", "glob", "d"]
+  used = rng.sample(names, rng.below(3))
+  meanings = rng.sample(Meaning.all, rng.below(4))
+  Script { name, used, meanings: Map.of(meanings, meaning => (meaning.bound, meaning)).values() }
+}
+
+fn Script.is_free(self, name: Str) -> Bool { not @meanings.any(meaning => meaning.bound == name) }
+
+fn Script.code(self) -> Text {
+  (@used.map(name => "{name}.f(a)") + @meanings.map(meaning => Text(meaning.line))).join("\n")
+}
+
+// Each pair of scripts is a lesson's example and its exercise's solution.
+fn write_scripts(scripts: [Script], lists_np: Bool) {
+  lessons = scripts.chunks(2).map(pair => {
+    lesson: Written = (pair[0].name, pair[0].code(), [(pair[1].name, pair[1].code())])
+    lesson
+  })
+
+  entry = if lists_np { "numpy as np" } else { "numpy" }
+  last: Written = ("imports", "import glob, {entry}", [])
+  write_workshop(["glob", entry], basics, lessons + [last])
+}
+
+// The model: README.md's rule, worked out from how the scripts were drawn.
+fn first_fragment_refusal(scripts: [Script], lists_np: Bool) -> Text? {
+  for script in scripts {
+    for at, name in script.used {
+      for other in scripts {
+        for meaning in other.meanings {
+          is_listed = meaning == :library or (meaning == :whole and lists_np)
+          if script.is_free(name)
+              and meaning.bound == name
+              and meaning.origin != ""
+              and not is_listed {
+            place = "{script.name}.py:{at + 1}"
+            return fragment_refusal(place, name, meaning.origin, "{other.name}.py")
+          }
+        }
+      }
+    }
+  }
+
+  none
+}
+
+test "a fragment is refused, or is read just as it would be with the other files' imports" (
+  seed: u64,
+  lists_np: Bool,
+) with scenarios {
+  var rng = random.new(seed)
+  scripts = List.filled_by(2 * rng.between(1, 2), at => draw_script(edit rng, "s{at}"))
+  with_workshop(() => {
+    write_scripts(scripts, lists_np)
+    answer = run_command("check w")
+    if first_fragment_refusal(scripts, lists_np) is some(message) {
+      expect answer == refused(message)
+      return
+    }
+
+    imports = scripts.flat_map(script => script.meanings).filter(meaning => meaning.origin != "")
+    completed = scripts.map(script => {
+      missing =
+        imports.filter(meaning => script.used.has(meaning.bound) and script.is_free(meaning.bound))
+      Script { ..script, meanings: script.meanings + missing }
+    })
+
+    write_scripts(completed, lists_np)
+    expect answer.stderr == "" and answer == run_command("check w")
   })
 }
 
