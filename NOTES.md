@@ -20,6 +20,7 @@ None.
 14. A proposed course never sets an exercise before the library names that it uses are taught.
 15. A folder gives the same answers as listing its examples by hand, sorted by character code.
 16. No answer depends on the order in which a folder's files were made.
+17. A name that one file imports from a listed library is never silently taken for something else in a file that gives it no meaning.
 
 ## Other rules
 - A lesson's exercises come after all of its examples, so they may use what it introduces.
@@ -37,6 +38,7 @@ None.
 - Whatever binds a name gives it a meaning, including a `for`, a `with`, an `except`, a `case` and a method's `def`. `del`, `global` and `nonlocal` give it none, and don't use it. A relative import is never from a library.
 - An entry of `libraries` is written as it would be after `import`, with one module, and may be repeated. It gives a meaning to its library's name too, so `numpy.linalg as numpy` is refused.
 - A short name is refused unless some example or solution imports exactly its module under that name, or uses the name without giving it a meaning. Using it alone, as in `help(np)`, will do. A library that no file imports is reported first.
+- A fragment that's refused for a name is reported after every other refusal, even that of an unknown lesson or exercise on the command line. Its first such use is found lesson by lesson, examples before solutions, and from left to right on a line.
 - With `numpy` listed, none of the workshop's own concepts may begin with `numpy.`. One may be called `numpy`, and then counts apart from the library's names.
 - `skip` reports a lesson that's overloaded anyway only if skipping adds to it. A concept that's lost or moved isn't itself a problem, and doesn't change the exit code.
 - A lesson is necessary if leaving it out would leave a wanted exercise with an untaught concept, or would overload a later lesson. No lesson of a proposed course can be left out, but another choice of lessons may be shorter.

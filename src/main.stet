@@ -8,7 +8,7 @@ import ./catalog { Catalog }
 import ./pace { Limit }
 import ./reports { Report }
 import ./syntax { Python }
-import ./workshop
+import ./workshop { Workshop }
 
 // Checks that a workshop's exercises use only ideas that have already been taught.
 data Options {
@@ -28,14 +28,30 @@ type Names = List<Text> where not it.is_empty()
 Options is cli.Cli { max_new as "--max-new N", command as "COMMAND" }
 
 fn run(options: Options) -> Report {
+  // No command answers for a workshop whose fragments haven't passed.
+  claim if succeeds {
+    after workshop.load(_, _) returned _ { Workshop.check_fragments returned _ }
+  }
+
   limit = options.max_new
   match options.command {
-    :check(folder) => reports.check(workshop.load(folder.path(), limit))
-    :skip(folder, lessons) => reports.skip(workshop.load(folder.path(), limit), lessons)
-    :plan(folder, exercises) => reports.plan(workshop.load(folder.path(), limit), exercises)
-    :concepts(some(folder)) => reports.concepts(workshop.load(folder.path(), limit))
+    :check(folder) => report_on(folder, limit, loaded => reports.check(loaded))
+    :skip(folder, lessons) => report_on(folder, limit, loaded => reports.skip(loaded, lessons))
+    :plan(folder, exercises) => report_on(folder, limit, loaded => reports.plan(loaded, exercises))
+    :concepts(some(folder)) => report_on(folder, limit, loaded => reports.concepts(loaded))
     :concepts(none) => reports.built_in_concepts(Catalog.built_in(Python.kinds()))
   }
+}
+
+fn report_on<E>(
+  folder: cli.File,
+  limit: Limit?,
+  command: fn(Workshop) -> Report fails E,
+) -> Report {
+  loaded = workshop.load(folder.path(), limit)
+  report = command(loaded)
+  loaded.check_fragments()
+  report
 }
 
 fn give_up(message: Str) -> u8 { io.report(2, "taught: {system.unquoted_line(message)}") }

@@ -887,6 +887,36 @@ test "a name that another file imports is accepted if it's listed, imported or t
   })
 }
 
+test "every other refusal comes before a fragment's" with scenarios {
+  with_workshop(() => {
+    first: Written = ("filters", "np.pi", [("one", "import numpy as np")])
+    write_workshop(["numpy"], basics, [first, ("last", "for", [])])
+    expect_all_refuse("last.py:1: invalid syntax")
+    write_workshop(["numpy", "glob"], basics, [first])
+    expect_all_refuse("workshop.json: libraries: no file imports glob, so it may be misspelled")
+    write_workshop(["numpy as pn"], basics, [first])
+    expect_all_refuse(short_name_refusal("numpy", "pn"))
+    write_workshop(["numpy"], basics, [first])
+    expect run_command("skip w two") == refused("the workshop has no lesson called two")
+    expect run_command("plan w two") == refused("the workshop has no exercise called two")
+    expect_all_refuse(fragment_refusal("filters.py:1", "np", "numpy", "one.py"))
+  })
+}
+
+test "a fragment isn't refused for a name in an annotation, or one that no file imports"
+    with scenarios {
+  with_workshop(() => {
+    write_workshop(["numpy"], "{basics} type-hint", [
+      (
+        "a",
+        "import numpy as np\nfrom math import pi",
+        [("b", "x: np.ndarray = pn.diff(pi, y.np)")],
+      ),
+    ])
+    expect run_command("check w") == printed(0, ["0 early uses and 0 overloaded lessons."])
+  })
+}
+
 // Each line gives a name a meaning. `origin` is what it imports from a listed library, if anything.
 table Meaning  | bound: Str | line: Str                      | origin: Str {
   whole        | "np"       | "import numpy as np"           | "numpy"

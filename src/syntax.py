@@ -185,11 +185,11 @@ def is_percent_format(node):
 def file_names(source):
     module = ast.parse(source)
     bound = [binding for node in ast.walk(module) for binding in bindings(node)]
-    return FileNames(by_line(bound), by_line(mentions(module)))
-
-
-def by_line(found):
-    return sorted(found, key=lambda each: each.line)
+    runs = sorted(dotted_runs(module), key=lambda run: (run[0].lineno, run[0].col_offset))
+    return FileNames(
+        sorted(bound, key=lambda binding: binding.line),
+        [Mention(first.id, rest, first.lineno) for first, rest in runs],
+    )
 
 
 def bindings(node):
@@ -218,7 +218,8 @@ def defined_name(node):
     return name if isinstance(name, str) and not isinstance(node, ast.alias) else None
 
 
-def mentions(module):
+def dotted_runs(module):
+    """Yields the Name that each run begins with, and the text of the rest."""
     pending = [module]
     while pending:
         node = pending.pop()
@@ -227,7 +228,7 @@ def mentions(module):
             after.append(f".{node.attr}")
             node = node.value
         if isinstance(node, ast.Name) and isinstance(node.ctx, ast.Load):
-            yield Mention(node.id, "".join(reversed(after)), node.lineno)
+            yield node, "".join(reversed(after))
 
         annotations = [getattr(node, field, None) for field in ANNOTATION_FIELDS]
         below = [child for child in ast.iter_child_nodes(node) if child not in annotations]

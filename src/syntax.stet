@@ -28,7 +28,7 @@ pub data Binding { name: Text, origin: Text?, line: Size }
 // A whole run of dotted names. For np.linalg.norm, `first` is np and `rest` is .linalg.norm.
 pub data Mention { first: Text, rest: Text, line: Size }
 
-// Both lists are in order of lines.
+// Both lists are in order of lines, and the mentions on a line go from left to right.
 pub data FileNames { bindings: List<Binding>, mentions: List<Mention> }
 
 pub data InvalidPython { line: Int?, message: Text }

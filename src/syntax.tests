@@ -131,6 +131,10 @@ test "only the longest run of dotted names is mentioned, at the line where it be
   expect mentioned("match a:\n  case b.C(d.e): pass") == "a:1 b.C:2 d.e:2"
 }
 
+test "the mentions on a line go from left to right" {
+  expect mentioned("a if b else \{c: d, e: f(g=h, *i)}") == "a:1 b:1 c:1 d:1 e:1 f:1 h:1 i:1"
+}
+
 test "an import, text, a comment and an annotation mention nothing" {
   expect mentioned("import a.b\nfrom c import d\n'e.f'  # g.h") == ""
   expect mentioned("def f(a: b.c, *d: e) -> g.h:\n  i: j.k = l") == "l:2"

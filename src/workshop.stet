@@ -3,7 +3,7 @@ import io
 import json { Json }
 import ./catalog { Catalog, Definition }
 import ./course { Course, Exercise, Lesson, Occurrence }
-import ./libraries { Libraries, imported_in, library_of }
+import ./libraries { Libraries, SourceFile, UnclearUse, imported_in, library_of }
 import ./links
 import ./names { Name }
 import ./pace { Limit }
@@ -29,6 +29,7 @@ pub type Workshop {
   pub readonly catalog: Catalog,
   pub readonly course: Course,
   pub readonly limit: Limit,
+  unclear_use: UnclearUse?,
 }
   // A name on the command line or in a report can only mean one lesson, or one exercise.
   claim @course.has_distinct_lessons()
@@ -78,7 +79,19 @@ pub fn load(folder: Path, limit: Limit?) -> Workshop {
     exercise.name == exercise_names(manifest.lessons)[i]
   }
 
-  Workshop { catalog, course, limit: limit else manifest.max_new_concepts }
+  unclear_use = libraries.first_unclear_use(reader.files)
+  Workshop { catalog, course, limit: limit else manifest.max_new_concepts, unclear_use }
+}
+
+// Refuses a fragment whose names can't be told. `load` leaves this to its caller, since every other
+// refusal comes first, even that of a name on the command line.
+pub fn Workshop.check_fragments(self) {
+  claim succeeds == (@unclear_use is none)
+
+  UnclearUse { path, mention, origin, importer } = @unclear_use else return
+  fail InvalidWorkshop {
+    message: "{path}:{mention.line}: {mention.first} may stand for {origin}, as it does in {importer}, so import it here",
+  }
 }
 
 fn invalid_manifest(reason: Str) -> InvalidWorkshop {
@@ -138,6 +151,7 @@ type Reader {
   solutions: Set<FileId>,
   imported: Set<Text> = Set(),     // Each library that the files read so far import.
   short_names: Set<Text> = Set(),  // Each short name that they import or use for its module.
+  files: List<SourceFile> = [],    // Their names, if any library is listed.
 }
 
 fn Reader.read_lesson(edit self, entry: LessonEntry) -> Lesson {
@@ -218,6 +232,7 @@ fn Reader.read_concepts(edit self, file: Name) -> List<Occurrence> {
 
     @imported.extend(imported_in(file_names))
     @short_names.extend(@libraries.short_names_in(file_names))
+    @files.push(SourceFile { path: file, names: file_names })
     sightings.append(used)
     sightings.sort_by(sighting => sighting.line)  // On each line, library names stay last.
   }
