@@ -1,7 +1,9 @@
 // These tests run the real main and the real Python, on a simulated disk.
+import io
 import random { Rng }
 import shlex
-import server/scenarios { CommandResult, run_command, write_file }
+import sim
+import server/scenarios { CommandResult, main_host, run_command, write_file }
 import ./printouts { Draft, Printout }
 
 const manifest = """
@@ -1394,5 +1396,77 @@ test "with folders, commands print what the model does, whatever order the files
     expect_printout(run_command("check w"), draft.check())
     expect_printout(run_command("skip w {shlex.join(skipped)}"), draft.skip(skipped))
     expect_printout(run_command("plan w {shlex.join(wanted)}"), draft.plan(wanted))
+  })
+}
+
+fn refused_as_changed(file: Str) -> CommandResult {
+  refused("{file} changed while the workshop was being read, so run the command again")
+}
+
+// Gives the answers of `check` when `save` is called just before each of its file operations.
+fn interrupted_answers(save: concurrent fn()) -> List<CommandResult> {
+  var answers = List<CommandResult>()
+  loop {
+    (answer, saved) = sim.pause_at_file_operation(
+      answers.size + 1,
+      1m,
+      () => run_command("check w"),
+      _ => main_host().run_function(save),
+    )
+
+    if saved is none { return answers }
+    answers.push(answer)
+  }
+}
+
+// Puts a new file with the same text in its place, as `sed -i` does.
+fn replace_file(path: Path) { io.save(path, io.read(path)) }
+
+test "a solution that's saved during a run doesn't teach its own exercise" with scenarios {
+  with_workshop(() => {
+    write_files(
+      [lesson_entry("one", ["one"]), lesson_entry("two", ["two"], [("x", "two/s.py")])],
+      [("one/1.py", "print(x)\n"), ("two/e.py", "print(x)\n"), ("two/s.py", "print(x[:])\n")],
+    )
+    right = printed(1, [
+      "two/s.py:1: exercise x needs slicing, which no lesson teaches",
+      "1 early use and 0 overloaded lessons.",
+    ])
+
+    answers = interrupted_answers(() => replace_file("w/two/s.py"))
+    expect answers.has(right)
+    for answer in answers {
+      if answer != right { expect answer == refused_as_changed("two/s.py") }
+    }
+  })
+}
+
+test "an example that's saved just after a solution isn't taken for it" with scenarios {
+  with_workshop(() => {
+    write_files(
+      [lesson_entry("one", ["one"]), lesson_entry("two", ["two"], [("x", "sol/s.py")])],
+      [
+        ("one/1.py", "print(x)\n"),
+        ("two/e.py", "print(x)\n"),
+        ("two/f.py", "y[:]\n"),
+        ("sol/s.py", "print(x[:])\n"),
+      ],
+    )
+
+    // A real disk gives the example's new file the inode that the solution's old one had.
+    answers = interrupted_answers(() => {
+      io.rename("w/sol/s.py", "w/freed")
+      write_file("w/sol/s.py", "print(x[:])\n")
+      write_file("w/freed", "y[:]\n")
+      io.rename("w/freed", "w/two/f.py")
+    })
+
+    right = printed(0, ["0 early uses and 0 overloaded lessons."])
+    expect answers.has(right)
+    for answer in answers {
+      if answer != right and answer != refused_as_changed("two/f.py") {
+        expect answer == refused_as_changed("sol/s.py")
+      }
+    }
   })
 }
