@@ -21,6 +21,7 @@ None.
 15. A folder gives the same answers as listing its examples by hand, sorted by character code.
 16. No answer depends on the order in which a folder's files were made.
 17. A name that one file imports from a listed library is never silently taken for something else in a file that gives it no meaning.
+18. Saving a file unchanged never gives a wrong answer.
 
 ## Other rules
 - A lesson's exercises come after all of its examples, so they may use what it introduces.
@@ -52,7 +53,8 @@ None.
 - A notebook's JSON is read as Python's json module reads it, so it may have `NaN` or a repeated key.
 - A listed path can't have `..` as a part, even if it stays inside the folder, and that's the reason given even for a notebook. A link may have one, but leads outside if it leaves the folder at all, even to come back.
 - A folder's examples are the files directly in it whose names end in `.py`, in any letter case, and don't begin with a dot. A folder that has none is refused.
-- A folder leaves out a solution whatever path or link leads to it. A copy of a solution is an example.
+- A folder leaves out a solution whatever path or link leads to it. A copy of a solution is an example, and a link becomes a copy if an editor saves it by putting a new file in its place.
 - An entry of `examples` is a folder if it leads to one, whatever it's called. `.` is the workshop's own. Inside a folder, a link to a folder is passed over as a folder is, but a link named like an example is refused if it's broken or leads outside.
 - An example in a folder is refused if its name has control characters or isn't UTF-8, as it would be in workshop.json.
+- A file that changed during the run is reported in place of any other refusal, which the change may have caused. A new time is enough of a change.
 - A workshop's files are plain Python, so IPython's `%` commands aren't supported. The first file that's a notebook, or can't be read or parsed, stops the command.

@@ -1,4 +1,6 @@
 // Reads a workshop's folder: workshop.json, and the Python files and folders that it names.
+part snapshot
+
 import io
 import json { Json }
 import ./catalog { Catalog, Definition }
@@ -41,10 +43,25 @@ const manifest_name = "workshop.json"
 
 // A `limit` overrides the workshop's own.
 pub fn load(folder: Path, limit: Limit?) -> Workshop {
+  claim if succeeds {
+    after read_workshop(_, _, _, _) returned _ { Snapshot.check_same returned _ }
+  }
+
   manifest = json.decode_strict<Manifest>(read_file(folder, manifest_name)) catch json.Error(e) {
     fail invalid_manifest("{e}")
   }
 
+  snapshot = Snapshot(folder, manifest)
+  workshop = read_workshop(folder, manifest, snapshot, limit) catch InvalidWorkshop(refusal) {
+    snapshot.check_same(Snapshot(folder, manifest))  // A save may be what caused it.
+    fail refusal
+  }
+
+  snapshot.check_same(Snapshot(folder, manifest))
+  workshop
+}
+
+fn read_workshop(folder: Path, manifest: Manifest, snapshot: Snapshot, limit: Limit?) -> Workshop {
   catalog = Catalog(manifest.concepts, Python.kinds()) catch e {
     fail invalid_manifest("concept {e.name}: {e.reason}")
   }
@@ -60,8 +77,9 @@ pub fn load(folder: Path, limit: Limit?) -> Workshop {
   }
 
   manifest.check_names(libraries)
-  solutions = manifest.solutions(folder)
-  var reader = Reader { folder, catalog, libraries, solutions }
+  solutions =
+    Set.of(manifest.solutions().filter_map(file => snapshot.stat(file).map(stat => FileId(stat))))
+  var reader = Reader { folder, snapshot, catalog, libraries, solutions }
   for at, entry in manifest.lessons {
     invariant course.lessons.size == at
       and every i in 0..at { course.lessons[i].name == manifest.lessons[i].name }
@@ -134,18 +152,18 @@ fn Manifest.check_names(self, libraries: Libraries) {
   }
 }
 
-// A file is known by this, whatever path or link leads to it.
+// Within one snapshot, a file is known by this, whatever path or link leads to it.
 type FileId { device: Int, inode: Int }
 
 fn FileId.new(stat: io.Stat) -> FileId { FileId { device: stat.device, inode: stat.inode } }
 
-fn Manifest.solutions(self, folder: Path) -> Set<FileId> {
-  files = @lessons.flat_map(lesson => lesson.exercises.map(exercise => exercise.solution))
-  Set.of(files.filter_map(file => look_up(folder, file).map(stat => FileId(stat))))
+fn Manifest.solutions(self) -> List<Name> {
+  @lessons.flat_map(lesson => lesson.exercises.map(exercise => exercise.solution))
 }
 
 type Reader {
   folder: Path,
+  snapshot: Snapshot,
   catalog: Catalog,
   libraries: Libraries,
   solutions: Set<FileId>,
@@ -164,33 +182,32 @@ fn Reader.read_lesson(edit self, entry: LessonEntry) -> Lesson {
   Lesson {
     name: entry.name,
     shown: entry.examples.flat_map(listed => {
-      @examples_for(listed).flat_map(file => @read_concepts(file))
+      @examples_for(listed).flat_map(((file, stat)) => @read_concepts(file, stat))
     }),
     exercises: entry.exercises.map(exercise => Exercise {
       name: exercise.name,
-      needs: @read_concepts(exercise.solution),
+      needs: @read_concepts(exercise.solution, @snapshot.stat(exercise.solution)),
     }),
   }
 }
 
 // Lists the files that an entry of `examples` stands for. A folder leaves out the solutions that
 // are kept in it, or each would teach all that its own exercise needs.
-fn Reader.examples_for(self, listed: Name) -> List<Name> {
-  if look_up(@folder, listed)?.kind != :folder { return [listed] }
+fn Reader.examples_for(self, listed: Name) -> List<(Name, io.Stat?)> {
+  files = match @snapshot.listed[listed] {
+    :file(seen) => return [(listed, seen.stat)]
+    :folder(files) => files
+    :unreadable_folder(refusal) => fail refusal
+  }
 
-  file_names = access(@folder, listed, path => io.list_names(path))
-  prefix = without_final_slashes(listed)
-  var examples = List<Name>()
-  for name in file_names.filter(name => has_example_name(name)).sorted() {
-    file = "{prefix}/{name}"
-    if look_up(@folder, file) is some(stat)
-        and (stat.kind == :folder or @solutions.has(FileId(stat))) {
-      continue
+  var examples = List<(Name, io.Stat?)>()
+  for seen in files {
+    if seen.stat is some(stat) and @solutions.has(FileId(stat)) { continue }
+    file = Name.of(seen.path) else fail InvalidWorkshop {
+      message: "{seen.path}: an example's name has to be UTF-8, with no control characters",
     }
 
-    examples.push(Name.of(file) else fail InvalidWorkshop {
-      message: "{file}: an example's name has to be UTF-8, with no control characters",
-    })
+    examples.push((file, seen.stat))
   }
 
   if examples.is_empty() {
@@ -202,20 +219,14 @@ fn Reader.examples_for(self, listed: Name) -> List<Name> {
   examples
 }
 
-fn has_example_name(name: Str) -> Bool {
-  name.lower_ascii().ends_with(".py") and not name.starts_with(".")
-}
-
-fn without_final_slashes(path: Str) -> Str {
-  var rest = path
-  while rest.strip_suffix("/") is some(shorter) { rest = shorter }
-  rest
-}
-
-fn Reader.read_concepts(edit self, file: Name) -> List<Occurrence> {
+// `stat` is what the snapshot has for it.
+fn Reader.read_concepts(edit self, file: Name, stat: io.Stat?) -> List<Occurrence> {
   if file.split('/').has("..") { fail invalid_manifest("{file}: a path can't contain ..") }
   if has_notebook_name(file) { fail notebook_refusal(file) }
   source = read_file(@folder, file)
+
+  // A save in place may leave no trace for the later snapshot, if the file keeps its time.
+  if stat?.size != source.size { fail change_refusal(file) }
   if Python.is_notebook(source) { fail notebook_refusal(file) }
 
   tree = Python.parse(source) catch syntax.InvalidPython(e) {
@@ -248,11 +259,6 @@ fn notebook_refusal(file: Str) -> InvalidWorkshop {
 fn has_notebook_name(file: Str) -> Bool {
   name = file.split('/').filter(part => part != "" and part != ".").last() else return false
   name.lower_ascii().ends_with(".ipynb")
-}
-
-// Gives none if the path can't be looked up. It's refused later, when its turn comes to be read.
-fn look_up(folder: Path, file: Str) -> io.Stat? {
-  access(folder, file, path => io.stat(path)) catch InvalidWorkshop(_) { none }
 }
 
 fn read_file(folder: Path, file: Str) -> List<u8> { access(folder, file, path => io.read(path)) }
