@@ -437,6 +437,32 @@ test "a lesson that multiplies numbers doesn't prepare for repeating text" with 
   })
 }
 
+test "a format spec doesn't teach string" with scenarios {
+  with_workshop(() => {
+    write_lesson("call", `print(f'{x:.2f}')`, [("greet", "print('hello')")])
+    expect run_command("check w") == printed(1, [
+      "greet.py:1: exercise greet needs string, which no lesson teaches",
+      "1 early use and 0 overloaded lessons.",
+    ])
+  })
+}
+
+test "a format spec doesn't need string, but needs the code inside it" with scenarios {
+  with_workshop(() => {
+    write_lesson("call", `print(f'{x}')`, [
+      ("pad", `print(f'{x:>{widths[i]}.2f}')`),
+      ("label", `print(f'{x:.2f}')` + "\n" + `print(f'mean {x}')`),
+    ])
+    expect run_command("check w") == printed(1, [
+      "pad.py:1: exercise pad needs format-spec, which no lesson teaches",
+      "pad.py:1: exercise pad needs indexing, which no lesson teaches",
+      "label.py:1: exercise label needs format-spec, which no lesson teaches",
+      "label.py:2: exercise label needs string, which no lesson teaches",
+      "4 early uses and 0 overloaded lessons.",
+    ])
+  })
+}
+
 test "an elif is told from an else with an if in it, even after a page break" with scenarios {
   with_workshop(() => {
     write_lesson("if", "\x0cif a: x\nelif b: y", [
