@@ -20,7 +20,9 @@ const samples: List<(Text, Text)> = [
   ("'''The task: use a[1:].'''  # for x in y", ""),
   ("x; 'a[1:]'", "string"),
   (`f'{x}'`, "f-string"),
-  (`f'{x:.2f}'`, "string f-string format-spec"),
+  (`f'{x:.2f}'`, "f-string format-spec"),
+  (`f'mean {x}'`, "string f-string"),
+  (`f'{x=}'`, "string f-string"),
   ("'%d' % a", "string percent-format"),
   ("a + b", "arithmetic"),
   ("a + b + c * 'd'", "string string-operator"),
@@ -409,6 +411,51 @@ test "how a program is laid out changes none of its concepts" (seed: u64) {
     for hole in [Hole.statement, Hole.conditional] {
       expect_concepts(catalog, Program(programs.draw(edit rng, hole, depth)).laid_out(edit rng))
     }
+  }
+}
+
+// What can stand between the quotes of an f-string, and the concepts that it has there.
+table Piece      | source: Str         | concepts: Str {
+  words          | "mean: "            | "string"
+  braces         | `{{a:.2f}}`         | "string"
+  field          | `{a!r}`             | ""
+  quoted_field   | `{'a'}`             | "string"
+  echoed         | `{a=}`              | "string"
+  echoed_spec    | `{a=:.2f}`          | "string format-spec"
+  empty_spec     | `{a:}`              | "format-spec"
+  plain_spec     | `{a:=10}`           | "format-spec"
+  date_spec      | `{a!s:%d of '%B'}`  | "format-spec"
+  escaped_spec   | `{a:\N{EN DASH}^9}` | "format-spec"
+  fields_in_spec | `{a:{b}.{c}f}`      | "format-spec"
+  spec_in_spec   | `{a:>{b:02}}`       | "format-spec"
+  inner_f_string | `{f'{a:.2f}':>9}`   | "format-spec"
+}
+
+fn concepts_in(catalog: Catalog, source: Str) -> Set<Text> {
+  Set.of(catalog.recognize(Python.parse(source)).map(sighting => Text(sighting.concept)))
+}
+
+test "an f-string has string just for text outside its format specs" (pieces: List<Piece>) {
+  source = "f\"{pieces.map(piece => piece.source).join("")}\""
+  var expected = Set.of(pieces.flat_map(piece => piece.concepts.words().map(word => Text(word))))
+  _ = expected.add("f-string")
+  expect (source, concepts_in(Catalog.built_in(Python.kinds()), source)) == (source, expected)
+}
+
+// Each is on one line, and has no double quotes.
+fn simplest_expressions() -> List<Program> {
+  programs.forms_for(:expression).map(form => Program(programs.simplest(form)))
+}
+
+fn Program.expression(self) -> Str { @source.trim_prefix("a; ") }
+
+test "code between braces in a format spec has just the concepts that it has elsewhere" {
+  catalog = Catalog.built_in(Python.kinds())
+  place = each(`f"{a:{?}}"`, `f"{a:>{?}.2f}"`, `f"{a:{b}.{?:d}f}"`)
+  for program in simplest_expressions() {
+    source = place.replace("?", program.expression())
+    expect (source, concepts_in(catalog, source))
+      == (source, Set.of(program.first_lines.keys() + ["f-string", "format-spec"]))
   }
 }
 
