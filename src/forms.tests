@@ -123,7 +123,7 @@ pub table Form     | sort: Sort    | template: Str                        | conc
   formatted        | :expression   | "f'\{a}'"                            | "f-string"
   formatted_code   | :expression   | "f'\{[a]!r}'"                        | "f-string list"
   formatted_spec   | :expression   | "f'\{a:\{b}}'"                       | "f-string format-spec"
-  formatted_width  | :expression   | "f'\{a:>\{b}.2f}'"                    | "f-string format-spec"
+  formatted_width  | :expression   | "f'\{a:>\{b}.2f}'"                   | "f-string format-spec"
   formatted_text   | :expression   | "f'a\{b:.2f}'"                       | "f-string format-spec string"
   truth            | :expression   | "True"                               | "boolean"
   nothing          | :expression   | "None"                               | "none"

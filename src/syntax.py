@@ -4,6 +4,7 @@ The tree is the ast module's, except where that would make one idea look like an
 
 - A docstring is a Docstring, and not a string.
 - A type annotation is an Annotation with nothing inside, since list[int] isn't indexing.
+- A format spec has only its parts in braces, since the rest isn't a string.
 - The indexes in table[1, 2] are Indexes, and not a Tuple.
 - An elif is in the field elif of its If, and not in orelse.
 - A comprehension has is_async only if it is async, since a pattern can't tell 0 from 1.
@@ -141,6 +142,9 @@ def is_elif(node, lines):
 def stand_in(parent, field, position, child):
     if field in ANNOTATION_FIELDS:
         return Annotation()
+    if field == "format_spec":
+        parts = getattr(child, "values", [])  # Python 3.13 may give just a Constant.
+        return ast.JoinedStr([part for part in parts if not isinstance(part, ast.Constant)])
     if field == "slice" and isinstance(child, ast.Tuple):
         return Indexes(child.elts)
     if field == "body" and position == 0 and isinstance(parent, DOCUMENTED):
