@@ -2,6 +2,7 @@ import random { Rng }
 import ./forms { Form, Hole }
 import ./programs { Code, Program }
 import ./syntax { Python }
+import ./versions
 
 // Each sample has exactly the concepts beside it, so it also shows what isn't mistaken for another.
 const samples: List<(Text, Text)> = [
@@ -484,7 +485,10 @@ const other_code = """
   """
 
 fn real_trees(codes: [Code]) -> List<Tree> {
-  codes.map(code => Python.parse(Program(code).source)) + [Python.parse(other_code)]
+  var sources = codes.map(code => Program(code).source) + [other_code]
+  if versions.is_at_least_3_12() { sources.push("type A[b: c, *d, **e] = f") }
+  if versions.is_at_least_3_13() { sources.push("type A[b = c, *d = e, **f = g] = a") }
+  sources.map(source => Python.parse(source))
 }
 
 test "a pattern is accepted for each thing that a real tree has" {

@@ -1,5 +1,6 @@
 // These tests call the real Python, in its sandbox.
 import codec
+import ./versions
 
 // Lists the field and the label of each node below the root, in the tree's order.
 fn dump(source: [u8]) -> Text {
@@ -66,7 +67,9 @@ test "no character hides the code after it, however it's encoded" {
     ("utf-7", concat(["+", codec.base64([0, code]).trim_suffix("="), "-"])),
   ] {
     source = concat(["# coding: {encoding}\n#", encoded, "#\npass"])
-    if code == 0 {
+
+    // Since 3.12, Python refuses a carriage return that comes of decoding.
+    if code == 0 or (code == '\r' and encoding != "latin-1" and versions.is_at_least_3_12()) {
       expect Python.parse(source) fails InvalidPython { .. }
     } else {
       expect dump(source) == "body=Pass"
