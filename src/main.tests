@@ -9,6 +9,7 @@ import server/scenarios {
   CommandResult, main_host, read_file, run_command, start_command, write_file,
 }
 import ./printouts { Draft, Printout }
+import ./versions
 
 const manifest = """
   \{
@@ -460,6 +461,25 @@ test "a format spec doesn't need string, but needs the code inside it" with scen
       "label.py:2: exercise label needs string, which no lesson teaches",
       "4 early uses and 0 overloaded lessons.",
     ])
+  })
+}
+
+test "a type in a type statement or a bound doesn't teach indexing, or need it" with scenarios {
+  with_workshop(() => {
+    for (example, solution, needed) in [
+      ("type V = list[float]", "items[i]", "indexing"),
+      ("def f[T: list[int]](x): pass", "items[i]", "indexing"),
+      ("", "type V = list[float]", "type-hint"),
+    ] {
+      write_lesson("", example, [("one", solution)])
+      answer = run_command("check w")
+      right = printed(1, [
+        "one.py:1: exercise one needs {needed}, which no lesson teaches",
+        "1 early use and 0 overloaded lessons.",
+      ])
+
+      expect if versions.is_at_least_3_12() { answer == right } else { answer.exit_code == 2 }
+    }
   })
 }
 

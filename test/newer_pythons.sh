@@ -9,7 +9,7 @@ for version in 3.12 3.13; do
   # pyenv only starts a version that's asked for.
   python=$(PYENV_VERSION=$version "python$version" -c 'import sys; print(sys.executable)') || continue
   is_any_installed=true
-  for words in 'format spec'; do
+  for words in 'format spec' 'a type'; do
     PYTHON=$python stet test src --only "$words"
   done
 done
