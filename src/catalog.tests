@@ -460,6 +460,50 @@ test "code between braces in a format spec has just the concepts that it has els
   }
 }
 
+// Each place where this Python has room for a type, and the other concepts of the code around it.
+fn places_for_types() -> List<(Text, Text)> {
+  var places: List<(Text, Text)> = [
+    ("x: ?", ""),
+    ("x: ? = y", "assignment"),
+    ("def f(x: ?, *y: ?) -> ?: y", "function-definition variable-parameters"),
+    ("async def f(x) -> ?: y", "function-definition async"),
+  ]
+
+  var parameters = List<Text>()
+  if versions.is_at_least_3_12() {
+    places.push(("type V = ?", ""))
+    parameters.extend(["T: ?", "S, T: (?, ?)"])
+  }
+
+  if versions.is_at_least_3_13() { parameters.extend(["T = ?", "*T = *?", "**T = ?"]) }
+  for parameter in parameters {
+    places.push(("def f[{parameter}](): y", "function-definition"))
+    places.push(("class A[{parameter}]: y", "class"))
+    places.push(("type V[{parameter}] = A", ""))
+  }
+
+  places
+}
+
+test "a type is a type-hint wherever it stands, and no concept or name inside it counts" {
+  catalog = Catalog.built_in(Python.kinds())
+  for (place, around) in places_for_types() {
+    expected = Set.of("type-hint {around}".words().map(word => Text(word)))
+    for program in simplest_expressions() {
+      source = place.replace("?", program.expression())
+      expect (source, concepts_in(catalog, source)) == (source, expected)
+      expect (source, Python.file_names(source).mentions.filter(used => used.first != "y"))
+        == (source, [])
+    }
+  }
+}
+
+test "a type parameter with no bound or default is no type-hint" {
+  parameters = if versions.is_at_least_3_12() { "[T, *S, **P]" } else { "" }
+  found = concepts_in(Catalog.built_in(Python.kinds()), "class A{parameters}: a[b]")
+  expect found.keys().sorted() == ["class", "indexing"]
+}
+
 fn is_accepted(pattern: Str, kinds: [Kind]) -> Bool {
   _ = compile(Definition { name: "own", patterns: [pattern] }, kinds) catch _ { return false }
   true
