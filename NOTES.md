@@ -22,6 +22,7 @@ None.
 16. No answer depends on the order in which a folder's files were made.
 17. A name that one file imports from a listed library is never silently taken for something else in a file that gives it no meaning.
 18. Saving a file unchanged never gives a wrong answer.
+19. A type or a format spec never teaches what it only resembles.
 
 ## Other rules
 - A lesson's exercises come after all of its examples, so they may use what it introduces.

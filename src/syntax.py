@@ -3,7 +3,8 @@
 The tree is the ast module's, except where that would make one idea look like another:
 
 - A docstring is a Docstring, and not a string.
-- A type annotation is an Annotation with nothing inside, since list[int] isn't indexing.
+- A type annotation is an Annotation with nothing inside, since list[int] isn't indexing. The type
+  in a type statement is one too, and so is a type parameter's bound or default.
 - A format spec has only its parts in braces, since the rest isn't a string.
 - The indexes in table[1, 2] are Indexes, and not a Tuple.
 - An elif is in the field elif of its If, and not in orelse.
@@ -51,7 +52,7 @@ CONSTANT_TYPES = ["int", "float", "complex", "str", "bytes", "bool", "None", "el
 PLAIN_SORTS = {"constant": CONSTANT_TYPES, "int": ["int"], "identifier": ["'name'"], "string": ["'name'"]}
 DOCUMENTED = (ast.Module, ast.ClassDef, ast.FunctionDef, ast.AsyncFunctionDef)
 OPERATIONS = (ast.BinOp, ast.AugAssign)
-ANNOTATION_FIELDS = ("annotation", "returns")
+ANNOTATION_FIELDS = ("annotation", "returns", "bound", "default_value")
 
 
 def is_notebook(source):
@@ -139,8 +140,13 @@ def is_elif(node, lines):
     return isinstance(node, ast.If) and lines[node.lineno - 1].lstrip().startswith("elif")
 
 
+def is_annotation(kind, field):
+    # Python 3.11 has no class for a type statement.
+    return field in ANNOTATION_FIELDS or (field == "value" and kind.__name__ == "TypeAlias")
+
+
 def stand_in(parent, field, position, child):
-    if field in ANNOTATION_FIELDS:
+    if is_annotation(type(parent), field):
         return Annotation()
     if field == "format_spec":
         parts = getattr(child, "values", [])  # Python 3.13 may give just a Constant.
@@ -234,7 +240,7 @@ def dotted_runs(module):
         if isinstance(node, ast.Name) and isinstance(node.ctx, ast.Load):
             yield node, "".join(reversed(after))
 
-        annotations = [getattr(node, field, None) for field in ANNOTATION_FIELDS]
+        annotations = [getattr(node, field) for field in node._fields if is_annotation(type(node), field)]
         below = [child for child in ast.iter_child_nodes(node) if child not in annotations]
         pending.extend(reversed(below))
 
@@ -266,7 +272,7 @@ def labels(kind, field, sort):
     """Lists the labels that children() can give for a field."""
     if field in ("type_comment", "type_ignores"):  # The parser isn't asked for these.
         return []
-    if field in ANNOTATION_FIELDS:
+    if is_annotation(kind, field):
         return ["Annotation"]
     if kind is ast.MatchSingleton:
         return ["bool", "None"]
