@@ -464,6 +464,17 @@ test "a format spec doesn't need string, but needs the code inside it" with scen
   })
 }
 
+test "a format spec is reported where its f-string begins" with scenarios {
+  with_workshop(() => {
+    solution = `print(f"""Results` + "\n" + `mean: {m:.2f}""")`
+    write_lesson("call", `print(f"a{b}")`, [("report", solution)])
+    expect run_command("check w") == printed(1, [
+      "report.py:1: exercise report needs format-spec, which no lesson teaches",
+      "1 early use and 0 overloaded lessons.",
+    ])
+  })
+}
+
 test "a type in a type statement or a bound doesn't teach indexing, or need it" with scenarios {
   with_workshop(() => {
     for (example, solution, needed) in [
