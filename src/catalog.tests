@@ -443,6 +443,28 @@ test "an f-string has string just for text outside its format specs" (pieces: Li
   expect (source, concepts_in(Catalog.built_in(Python.kinds()), source)) == (source, expected)
 }
 
+// What can come before a piece of an f-string that's in triple quotes and in brackets.
+table Gap       | source: Str {
+  nothing       | ""
+  line_break    | "\n"
+  escaped_break | "\\\n"
+  inside_field  | "\{a\n}"
+  next_f_string | "\"\"\"\n f\"\"\""
+  plain_string  | "\"\"\"\n 'a'\n f\"\"\""
+}
+
+test "a format spec is sighted where its f-string begins, and code inside it on its own line" (
+  pieces: List<(Gap, Piece)>,
+  last_gap: Gap,
+) {
+  before = pieces.map(((gap, piece)) => "{gap.source}{piece.source}").join("") + last_gap.source
+  source = "print(\n f\"\"\"{before}\{a:\{b[c]}}\"\"\")"
+  found = Catalog.built_in(Python.kinds()).recognize(Python.parse(source))
+  lines = Map.of(found, sighting => (Text(sighting.concept), sighting.line))
+  expect (source, lines["f-string"], lines["format-spec"], lines["indexing"])
+    == (source, 2, 2, 2 + before.count("\n"))
+}
+
 // Each is on one line, and has no double quotes.
 fn simplest_expressions() -> List<Program> {
   programs.forms_for(:expression).map(form => Program(programs.simplest(form)))
