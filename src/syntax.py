@@ -88,7 +88,10 @@ def parse(source):
     pending = [(module, 1, 0, "", 0)]
     while pending:
         value, parent_line, parent, field, position = pending.pop()
-        line = getattr(value, "lineno", parent_line)
+
+        # Braces and format specs take their f-string's line, though Python 3.12 gives them their own.
+        is_f_string_part = isinstance(value, ast.FormattedValue) or field == "format_spec"
+        line = parent_line if is_f_string_part else getattr(value, "lineno", parent_line)
         if isinstance(value, ast.AST):
             below = [(child, line, len(nodes), name, at) for name, at, child in children(value, lines)]
             pending.extend(reversed(below))
