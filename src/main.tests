@@ -1,6 +1,7 @@
 // These tests run the real main and the real Python, on a simulated disk.
 import file_details
 import io
+import json
 import random { Rng }
 import shlex
 import sim
@@ -8,6 +9,7 @@ import tasks
 import server/scenarios {
   CommandResult, main_host, read_file, run_command, start_command, write_file,
 }
+import ./fixtures { lesson, lesson_entry, own_concept, write_files, write_lesson, write_workshop }
 import ./printouts { Draft, Printout }
 import ./versions
 
@@ -41,6 +43,11 @@ fn with_workshop(scene: fn()) {
 fn edit_manifest(from: Str, to: Str) {
   expect manifest.contains(from)
   write_file("w/workshop.json", manifest.replace(from, to))
+}
+
+fn add_concept(name: Str, pattern: Str) {
+  concepts = json.encode([own_concept(name, pattern)])
+  edit_manifest(`"lessons"`, "\"concepts\": {concepts}, \"lessons\"")
 }
 
 fn printed(exit_code: u8, lines: [Str]) -> CommandResult {
@@ -98,21 +105,13 @@ test "the limit is 6 unless it's set" with scenarios {
 
 test "a workshop's own concepts are checked too" with scenarios {
   with_workshop(() => {
-    edit_manifest(
-      `"lessons"`,
-      `"concepts": [{"name": "sum", "patterns": ["Name(id='sum')"]}], "lessons"`,
-    )
+    add_concept("sum", "Name(id='sum')")
     write_file("w/tail.py", "a = sum\n")
     expect run_command("check w") == printed(1, [
       "tail.py:1: exercise tail needs sum, which no lesson teaches",
       "1 early use and 0 overloaded lessons.",
     ])
   })
-}
-
-fn add_concept(pattern: Str) {
-  concept = `{"name": "own", "patterns": ["PATTERN"]}`.replace("PATTERN", pattern)
-  edit_manifest(`"lessons"`, `"concepts": [CONCEPT], "lessons"`.replace("CONCEPT", concept))
 }
 
 test "a pattern that could never match is refused, so that no exercise passes on it"
@@ -135,7 +134,7 @@ test "a pattern that could never match is refused, so that no exercise passes on
       ("Expression", "no code has Expression"),
       ("'print '", "no code has 'print '"),
     ] {
-      add_concept(pattern)
+      add_concept("own", pattern)
       expect run_command("check w") == refused("workshop.json: concept own: {reason}, in {pattern}")
     }
   })
@@ -147,7 +146,7 @@ test "a pattern for None in a case, or for a name such as µ, finds it" with sce
       ("MatchSingleton(value=None)", "match a:\n  case None: b"),
       ("Name(id='\u{b5}')", "a = 1\n\u{b5} = 2"),
     ] {
-      add_concept(pattern)
+      add_concept("own", pattern)
       write_file("w/last.py", code)
       expect run_command("check w").stdout.contains("last.py:2: exercise last needs own,")
     }
@@ -268,7 +267,7 @@ test "a notebook is refused under another name" with scenarios {
     old_format =
       `{"metadata": {}, "nbformat": 3, "worksheets": [{"cells": [{"input": ["x = 1"]}]}]}`
     write_lesson("number assignment", "\u{feff}\n{old_format}\n\n", [("one", "x = 1\n")])
-    expect run_command("plan w one") == refused_as_notebook("example.py")
+    expect run_command("plan w one") == refused_as_notebook("only.py")
   })
 }
 
@@ -296,23 +295,6 @@ test "a file with any other name has its code read" with scenarios {
     edit_manifest("loops.py", file)
     expect run_command("skip w loops").stdout.contains("while-loop is no longer taught")
   })
-}
-
-// Writes a workshop of one lesson, in which each exercise has a name and its solution's code.
-fn write_lesson(prior: Str, example: Str, exercises: [(Str, Str)]) {
-  write_file("w/example.py", example)
-  for (name, code) in exercises { write_file("w/{name}.py", code) }
-  listed =
-    exercises.map(((name, _)) => `{"name": "NAME", "solution": "NAME.py"}`.replace("NAME", name))
-  write_file(
-    "w/workshop.json",
-    """
-      \{
-        "prior_knowledge": [{prior.words().map(concept => "\"{concept}\"").join(", ")}],
-        "lessons": [\{"name": "only", "examples": ["example.py"], "exercises": [{listed.join(", ")}]}]
-      }
-      """,
-  )
 }
 
 const array_basics = "number comparison bitwise-operator indexing slicing multi-axis-indexing call"
@@ -599,7 +581,7 @@ test "concepts lists the catalog, and where a workshop first teaches each" with 
     expect names.join(" ").contains(" format-spec percent-format string-operator ")
     expect has_row(run_command("concepts"), "string-operator 'a' + name and '-' * 20")
 
-    edit_manifest(`"lessons"`, `"concepts": [{"name": "p", "patterns": ["'print'"]}], "lessons"`)
+    add_concept("p", "'print'")
     listed = run_command("concepts w")
     expect has_row(listed, "number prior knowledge a number written out")
     expect has_row(listed, "list lesson lists [1, 2]")
@@ -689,37 +671,10 @@ test "a name that looks like an option can follow --" with scenarios {
 
 const basics = "number string assignment call attribute method-call import from-import"
 
-fn json_list(items: [Str]) -> Text { "[{items.map(item => "\"{item}\"").join(", ")}]" }
-
-// A lesson's name, its example's code, and the name and code of each of its exercises.
-type Written = (Text, Text, List<(Text, Text)>)
-
-fn write_workshop(libraries: [Str], prior: Str, lessons: [Written], more_fields: Str = "") {
-  entries = lessons.map(((name, example, exercises)) => {
-    write_file("w/{name}.py", example)
-    for (exercise, code) in exercises { write_file("w/{exercise}.py", code) }
-    listed =
-      exercises.map(((exercise, _)) => `{"name": "?", "solution": "?.py"}`.replace("?", exercise))
-    `{"name": "?", "examples": ["?.py"], "exercises": [`.replace("?", name)
-      + "{listed.join(", ")}]}"
-  })
-
-  write_file(
-    "w/workshop.json",
-    """
-      \{
-        "libraries": {json_list(libraries)},
-        "prior_knowledge": {json_list(prior.words().list())},{more_fields}
-        "lessons": [{entries.join(", ")}]
-      }
-      """,
-  )
-}
-
 test "an exercise needs the library names that it uses, however they're imported" with scenarios {
   with_workshop(() => {
     write_workshop(["numpy as np", "glob"], "{basics} numpy.pi numpy.linalg.norm", [
-      (
+      lesson(
         "arrays",
         "import numpy as np\nfrom numpy import diff\ndata = np.loadtxt('a.csv')\nprint(np.mean(data))",
         [
@@ -731,7 +686,7 @@ test "an exercise needs the library names that it uses, however they're imported
           ("listing", "from glob import glob\nnames = glob('*.csv')"),
         ],
       ),
-      ("files", "import glob\nprint(glob.glob('*.csv'))", []),
+      lesson("files", "import glob\nprint(glob.glob('*.csv'))"),
     ])
     expect run_command("check w") == printed(1, [
       "change.py:3: exercise change needs numpy.diff, which no lesson teaches",
@@ -746,21 +701,16 @@ test "a fragment's names stand for their modules, unless it gives them another m
     with scenarios {
   with_workshop(() => {
     write_workshop(["numpy as np", "matplotlib.pyplot as plt", "time"], basics, [
-      (
+      lesson(
         "intro",
         "import time\nimport numpy as np\nfrom matplotlib import pyplot\npyplot.plot(np.random.rand(3))",
-        [],
       ),
-      (
-        "clocks",
-        "time = Clock()\ntime.sleep(1)",
-        [
-          ("fragment", "plt.plot(numpy.random.rand(5))\nplt.show()"),
-          ("noise", "help(np)\nprint([np.random.default_rng(1).normal()], np.e)"),
-          ("pause", "time.sleep(2)"),
-          ("mine", "import autograd.numpy as np\nplt = np.zeros(3)\nprint(plt.mean())"),
-        ],
-      ),
+      lesson("clocks", "time = Clock()\ntime.sleep(1)", [
+        ("fragment", "plt.plot(numpy.random.rand(5))\nplt.show()"),
+        ("noise", "help(np)\nprint([np.random.default_rng(1).normal()], np.e)"),
+        ("pause", "time.sleep(2)"),
+        ("mine", "import autograd.numpy as np\nplt = np.zeros(3)\nprint(plt.mean())"),
+      ]),
     ])
     expect run_command("check w") == printed(1, [
       "fragment.py:2: exercise fragment needs matplotlib.pyplot.show, which no lesson teaches",
@@ -776,7 +726,9 @@ test "a fragment's names stand for their modules, unless it gives them another m
 test "library names come between the other concepts of their line and those of the next"
     with scenarios {
   with_workshop(() => {
-    write_workshop(["numpy as np"], basics, [("a", "import numpy", [("b", "np.e, a\n[np.a]")])])
+    write_workshop(["numpy as np"], basics, [
+      lesson("a", "import numpy", [("b", "np.e, a\n[np.a]")]),
+    ])
     expect run_command("check w").stdout.lines().filter_map(line => line.words().get(4))
       == ["tuple,", "numpy.e,", "list,", "numpy.a,", "0"]
   })
@@ -785,12 +737,12 @@ test "library names come between the other concepts of their line and those of t
 test "a malformed entry is refused, and so is prior knowledge that isn't a library name in full"
     with scenarios {
   with_workshop(() => {
-    write_workshop(["numpy np"], "", [("a", "import numpy", [])])
+    write_workshop(["numpy np"], "", [lesson("a", "import numpy")])
     expect run_command("check w")
       == refused(`workshop.json: libraries: "numpy np" isn't a module, or a module as a short name`)
 
     for prior in ["np.pi", "numpy", "numpy.", "numpy..pi", "numpy.diff()", "numpy2.pi", "math.pi"] {
-      write_workshop(["numpy as np"], prior, [("a", "import numpy", [])])
+      write_workshop(["numpy as np"], prior, [lesson("a", "import numpy")])
       expect run_command("check w")
         == refused("workshop.json: prior_knowledge: the catalog has no concept called {prior}")
     }
@@ -807,11 +759,10 @@ fn expect_all_refuse(message: Str) {
 test "a file that imports * from a listed library is refused" with scenarios {
   with_workshop(() => {
     write_workshop(["numpy"], basics, [
-      (
-        "filters",
-        "import numpy",
-        [("one", "x = 1"), ("length", "from numpy.linalg import *\nprint(norm(v))")],
-      ),
+      lesson("filters", "import numpy", [
+        ("one", "x = 1"),
+        ("length", "from numpy.linalg import *\nprint(norm(v))"),
+      ]),
     ])
     expect_all_refuse(
       "length.py:1: importing * from numpy.linalg hides which names are used, so import them by name"
@@ -822,7 +773,9 @@ test "a file that imports * from a listed library is refused" with scenarios {
 test "a file that gives an imported name another meaning is refused" with scenarios {
   with_workshop(() => {
     write_workshop(["scipy"], basics, [
-      ("filters", "from scipy import signal\nsignal = signal.detrend(data)", [("one", "x = 1")]),
+      lesson("filters", "from scipy import signal\nsignal = signal.detrend(data)", [
+        ("one", "x = 1"),
+      ]),
     ])
     expect_all_refuse(
       "filters.py:2: signal has another meaning on line 1, so it's unclear where it stands for scipy.signal"
@@ -838,7 +791,9 @@ test "a library that no file imports is refused, even if a fragment uses it" wit
       "from .nunpy import a",
       "import a.nunpy as nunpy",
     ] {
-      write_workshop(["glob", "nunpy as np"], basics, [("filters", "import glob", [("one", code)])])
+      write_workshop(["glob", "nunpy as np"], basics, [
+        lesson("filters", "import glob", [("one", code)]),
+      ])
       expect_all_refuse("workshop.json: libraries: no file imports nunpy, so it may be misspelled")
     }
   })
@@ -849,8 +804,8 @@ test "any file may be the one that imports a library, whole or in part" with sce
     for code in ["import scipy", "import scipy.fft as f", "from scipy.stats import norm"] {
       for (example, solution) in [(code, ""), ("", code)] {
         write_workshop(["scipy.signal as s"], basics, [
-          ("a", example, [("b", solution)]),
-          ("c", "s.detrend", []),
+          lesson("a", example, [("b", solution)]),
+          lesson("c", "s.detrend"),
         ])
         expect run_command("check w").exit_code == 0
       }
@@ -864,8 +819,10 @@ fn short_name_refusal(module: Str, name: Str) -> Text {
 
 test "a short name that no file imports or uses is refused" with scenarios {
   with_workshop(() => {
-    lessons: List<Written> = [
-      ("filters", "import numpy as np\nprint(np.zeros(3))", [("one", "print(np.diff(data))")]),
+    lessons = [
+      lesson("filters", "import numpy as np\nprint(np.zeros(3))", [
+        ("one", "print(np.diff(data))"),
+      ]),
     ]
 
     write_workshop(["numpy as pn"], basics, lessons)
@@ -879,7 +836,7 @@ test "any file may be the one that has a short name, and a library name in an an
     with scenarios {
   with_workshop(() => {
     write_workshop(plotting, "{basics} function-definition type-hint", [
-      (
+      lesson(
         "intro",
         "import numpy\nfrom matplotlib import pyplot as plt\ndef show(a: numpy.ndarray):\n    print(a)",
         [("kind", "def kind(a: np.matrix):\n    print(isinstance(a, np.ndarray))")],
@@ -900,26 +857,22 @@ test "a fragment is refused if it uses a name that another file imports as somet
     with scenarios {
   with_workshop(() => {
     write_workshop(["glob"], basics, [
-      (
-        "filters",
-        "from glob import glob\nprint(glob('*.csv'))",
-        [("one", "pattern = '*.txt'\nprint(glob(pattern))")],
-      ),
+      lesson("filters", "from glob import glob\nprint(glob('*.csv'))", [
+        ("one", "pattern = '*.txt'\nprint(glob(pattern))"),
+      ]),
     ])
     expect_all_refuse(fragment_refusal("one.py:2", "glob", "glob.glob", "filters.py"))
 
     write_workshop(["datetime"], basics, [
-      ("filters", "print(datetime.now())", [("one", "")]),
-      ("dates", "from datetime import datetime\nprint(datetime.now())", []),
+      lesson("filters", "print(datetime.now())", [("one", "")]),
+      lesson("dates", "from datetime import datetime\nprint(datetime.now())"),
     ])
     expect_all_refuse(fragment_refusal("filters.py:1", "datetime", "datetime.datetime", "dates.py"))
 
     write_workshop(["numpy"], basics, [
-      (
-        "filters",
-        "import numpy as np\nx = np.zeros(3)",
-        [("one", "x = 1\nprint(x)\nprint(np.diff(x))")],
-      ),
+      lesson("filters", "import numpy as np\nx = np.zeros(3)", [
+        ("one", "x = 1\nprint(x)\nprint(np.diff(x))"),
+      ]),
     ])
     expect_all_refuse(fragment_refusal("one.py:3", "np", "numpy", "filters.py"))
   })
@@ -929,16 +882,12 @@ test "a name that another file imports is accepted if it's listed, imported or t
     with scenarios {
   with_workshop(() => {
     write_workshop(["datetime", "pathlib.Path as Path"], basics, [
-      (
-        "dates",
-        "from datetime import datetime\nprint(datetime.now())",
-        [("stamp", "from datetime import datetime\nstamp = datetime.now()")],
-      ),
-      (
-        "paths",
-        "from pathlib import Path\nprint(Path.home())",
-        [("home", "datetime = 'today'\nprint(Path.home(), datetime)")],
-      ),
+      lesson("dates", "from datetime import datetime\nprint(datetime.now())", [
+        ("stamp", "from datetime import datetime\nstamp = datetime.now()"),
+      ]),
+      lesson("paths", "from pathlib import Path\nprint(Path.home())", [
+        ("home", "datetime = 'today'\nprint(Path.home(), datetime)"),
+      ]),
     ])
     expect run_command("plan w stamp home") == printed(0, [
       "1. lesson dates: datetime (datetime.now)",
@@ -952,8 +901,8 @@ test "a name that another file imports is accepted if it's listed, imported or t
 
 test "every other refusal comes before a fragment's" with scenarios {
   with_workshop(() => {
-    first: Written = ("filters", "np.pi", [("one", "import numpy as np")])
-    write_workshop(["numpy"], basics, [first, ("last", "for", [])])
+    first = lesson("filters", "np.pi", [("one", "import numpy as np")])
+    write_workshop(["numpy"], basics, [first, lesson("last", "for")])
     expect_all_refuse("last.py:1: invalid syntax")
     write_workshop(["numpy", "glob"], basics, [first])
     expect_all_refuse("workshop.json: libraries: no file imports glob, so it may be misspelled")
@@ -970,11 +919,9 @@ test "a fragment isn't refused for a name in an annotation, or one that no file 
     with scenarios {
   with_workshop(() => {
     write_workshop(["numpy"], "{basics} type-hint", [
-      (
-        "a",
-        "import numpy as np\nfrom math import pi",
-        [("b", "x: np.ndarray = pn.diff(pi, y.np)")],
-      ),
+      lesson("a", "import numpy as np\nfrom math import pi", [
+        ("b", "x: np.ndarray = pn.diff(pi, y.np)"),
+      ]),
     ])
     expect run_command("check w") == printed(0, ["0 early uses and 0 overloaded lessons."])
   })
@@ -1012,13 +959,10 @@ fn Script.code(self) -> Text {
 
 // Each pair of scripts is a lesson's example and its exercise's solution.
 fn write_scripts(scripts: [Script], lists_np: Bool) {
-  lessons = scripts.chunks(2).map(pair => {
-    lesson: Written = (pair[0].name, pair[0].code(), [(pair[1].name, pair[1].code())])
-    lesson
-  })
-
+  lessons = scripts.chunks(2)
+    .map(pair => lesson(pair[0].name, pair[0].code(), [(pair[1].name, pair[1].code())]))
   entry = if lists_np { "numpy as np" } else { "numpy" }
-  last: Written = ("imports", "import glob, {entry}", [])
+  last = lesson("imports", "import glob, {entry}")
   write_workshop(["glob", entry], basics, lessons + [last])
 }
 
@@ -1070,22 +1014,18 @@ test "a fragment is refused, or is read just as it would be with the other files
   })
 }
 
-fn own_concept(name: Str, pattern: Str) -> Text {
-  `"concepts": [{"name": "NAME", "patterns": ["?"]}],`.replace("NAME", name).replace("?", pattern)
-}
-
 test "a workshop's own concept can't be named like a name under a listed library" with scenarios {
   with_workshop(() => {
-    lessons: List<Written> = [("filters", "import numpy as np", [("one", "")])]
+    lessons = [lesson("filters", "import numpy as np", [("one", "")])]
     for name in ["numpy.diff", "numpy.fancy-index"] {
-      write_workshop(["numpy as np"], basics, lessons, own_concept(name, "Slice"))
+      write_workshop(["numpy as np"], basics, lessons, [own_concept(name, "Slice")])
       expect_all_refuse(
         "workshop.json: concept {name}: it's named like a name from the library numpy"
       )
     }
 
     for name in ["numpy", "numpy-array", "np.diff", "math.pi"] {
-      write_workshop(["numpy as np"], "{basics} {name}", lessons, own_concept(name, "Slice"))
+      write_workshop(["numpy as np"], "{basics} {name}", lessons, [own_concept(name, "Slice")])
       expect run_command("check w").exit_code == 0
     }
   })
@@ -1097,17 +1037,15 @@ test "a lesson's names from one library count as one concept, and are listed tog
     with scenarios {
   with_workshop(() => {
     write_workshop(plotting, basics.replace(" import", ""), [
-      (
+      lesson(
         "arrays",
         "import numpy as np\ndata = np.loadtxt('a.csv')\nprint(data[1:])\n"
           + "print(np.std(data), np.linalg.norm(data))\nplt.plot(data)",
-        [],
       ),
-      (
+      lesson(
         "plots",
         "import matplotlib.pyplot as plt\nplt.xlabel('day')\nplt.ylabel('mean')\nplt.title('a')\n"
           + "plt.plot(np.mean(data, axis=0))\nplt.show()",
-        [],
       ),
     ])
     expect run_command("check w --max-new 3") == printed(1, [
@@ -1121,17 +1059,14 @@ test "skip names each library name in full, and one more from a library adds not
     with scenarios {
   with_workshop(() => {
     write_workshop(plotting, basics, [
-      (
+      lesson(
         "plots",
         "import numpy as np\nimport matplotlib.pyplot as plt\nplt.plot(np.mean(data))\nplt.show()",
-        [],
       ),
-      ("spread", "print([np.std(data[1:]), np.mean(data)])", []),
-      (
-        "report",
-        "for data in tables:\n    print(data[0])\n    plt.plot(data)",
-        [("own-plot", "plt.plot(np.std(data))\nplt.show()")],
-      ),
+      lesson("spread", "print([np.std(data[1:]), np.mean(data)])"),
+      lesson("report", "for data in tables:\n    print(data[0])\n    plt.plot(data)", [
+        ("own-plot", "plt.plot(np.std(data))\nplt.show()"),
+      ]),
     ])
     expect run_command("skip w plots --max-new 2") == printed(1, [
       "matplotlib.pyplot.plot is now introduced by lesson report",
@@ -1146,20 +1081,16 @@ test "skip names each library name in full, and one more from a library adds not
 
 test "plan keeps the lessons that teach the library names, and groups them" with scenarios {
   with_workshop(() => {
-    lessons: List<Written> = [
-      ("first", "import numpy as np\nprint(np.loadtxt('a.csv'))", []),
-      (
-        "arrays",
-        "data = np.loadtxt('a.csv')\nprint(np.std(data, axis=0), np.mean(data))",
-        [
-          (
-            "own-plot",
-            "from matplotlib.pyplot import plot, show\nplot(np.std(data, axis=0))\nshow()",
-          ),
-        ],
-      ),
-      ("files", "import glob\nprint(glob.glob('*.csv'))", []),
-      (
+    lessons = [
+      lesson("first", "import numpy as np\nprint(np.loadtxt('a.csv'))"),
+      lesson("arrays", "data = np.loadtxt('a.csv')\nprint(np.std(data, axis=0), np.mean(data))", [
+        (
+          "own-plot",
+          "from matplotlib.pyplot import plot, show\nplot(np.std(data, axis=0))\nshow()",
+        ),
+      ]),
+      lesson("files", "import glob\nprint(glob.glob('*.csv'))"),
+      lesson(
         "plots",
         "import matplotlib.pyplot\nmatplotlib.pyplot.plot(data)\nmatplotlib.pyplot.show()",
         [("spread", "print(numpy.std(numpy.loadtxt('b.csv')))")],
@@ -1184,13 +1115,10 @@ test "plan keeps the lessons that teach the library names, and groups them" with
 test "a library counts apart from a concept of the same name, and a dot alone makes no group"
     with scenarios {
   with_workshop(() => {
-    lessons: List<Written> = [("a", "import string\nstring.digits\n'b'\nstring.whitespace[:]", [])]
-    write_workshop(
-      ["string"],
-      "import attribute slicing",
-      lessons,
+    lessons = [lesson("a", "import string\nstring.digits\n'b'\nstring.whitespace[:]")]
+    write_workshop(["string"], "import attribute slicing", lessons, [
       own_concept("my.slice", "Slice"),
-    )
+    ])
     expect run_command("check w --max-new 2") == printed(1, [
       "lesson a introduces 3 concepts, and the limit is 2: string (digits, whitespace), string, my.slice",
       "0 early uses and 1 overloaded lesson.",
@@ -1200,21 +1128,16 @@ test "a library counts apart from a concept of the same name, and a dot alone ma
 
 test "concepts ends with the library names that a workshop uses or declares" with scenarios {
   with_workshop(() => {
-    lessons: List<Written> = [
-      (
-        "a",
-        "import numpy, glob\nfrom numpy import unused\nnp.pi, np.zeros",
-        [("b", "np.Inf, np.e")],
-      ),
-      ("c", "np.zeros, glob.glob, np.e", []),
+    lessons = [
+      lesson("a", "import numpy, glob\nfrom numpy import unused\nnp.pi, np.zeros", [
+        ("b", "np.Inf, np.e"),
+      ]),
+      lesson("c", "np.zeros, glob.glob, np.e"),
     ]
 
-    write_workshop(
-      ["numpy as np", "glob"],
-      "numpy.pi numpy.ma.sum",
-      lessons,
+    write_workshop(["numpy as np", "glob"], "numpy.pi numpy.ma.sum", lessons, [
       own_concept("z", "Set"),
-    )
+    ])
     rows = run_command("concepts w").stdout.lines().map(line => line.words().list().join(" "))
     expect rows[run_command("concepts").stdout.lines().size..] == [
       "z not taught",
@@ -1241,56 +1164,34 @@ test "with libraries too, check, skip and plan print what the model does" (seed:
   })
 }
 
-// Writes these files, and a workshop.json that has these lessons.
-fn write_files(
-  lessons: [Text],
-  files: [(Str, Str)],
-  prior: Str = "number string assignment call",
-  more_fields: Str = "",
-) {
-  for (file, text) in files { write_file("w/{file}", text) }
-  known = json_list(prior.words().list())
-  write_file(
-    "w/workshop.json",
-    "\{{more_fields} \"prior_knowledge\": {known}, \"lessons\": [{lessons.join(", ")}]}",
-  )
-}
-
-// Each exercise has a name and the path of its solution.
-fn lesson_entry(name: Str, examples: [Str], exercises: [(Str, Str)] = []) -> Text {
-  listed =
-    exercises.map(((exercise, file)) => "\{\"name\": \"{exercise}\", \"solution\": \"{file}\"}")
-  "\{\"name\": \"{name}\", \"examples\": {json_list(examples)}, \"exercises\": [{listed.join(", ")}]}"
-}
+const first_steps = "number string assignment call"
 
 test "a folder stands for the examples in it" with scenarios {
   with_workshop(() => {
-    write_files(
-      [lesson_entry("loops", ["loops"], [("total", "solutions/total.py")])],
-      [
-        ("loops/lists.py", "odds = [1, 3, 5]\n"),
-        ("loops/summing.py", "for n in odds:\n    total += n\n"),
-        ("loops/readings.csv", "day,reading\n1,3 mm\n"),
-        ("solutions/total.py", "total = 0\nfor n in [2, 4]:\n    total += n\n"),
-      ],
-    )
+    write_workshop([], first_steps, [
+      lesson_entry("loops", ["loops"], [("total", "solutions/total.py")]),
+    ])
+    write_files([
+      ("loops/lists.py", "odds = [1, 3, 5]\n"),
+      ("loops/summing.py", "for n in odds:\n    total += n\n"),
+      ("loops/readings.csv", "day,reading\n1,3 mm\n"),
+      ("solutions/total.py", "total = 0\nfor n in [2, 4]:\n    total += n\n"),
+    ])
     expect run_command("check w") == printed(0, ["0 early uses and 0 overloaded lessons."])
   })
 }
 
 test "a folder's examples take its place in the list, sorted by character code" with scenarios {
   with_workshop(() => {
-    write_files(
-      [lesson_entry("tour", ["z.py", "tour/", "a.py"])],
-      [
-        ("z.py", "import math\n"),
-        ("tour/a.py", "print(a[0])\n"),
-        ("tour/B.PY", "print(a[1:])\n"),
-        ("tour/2.py", "print(a - b)\n"),
-        ("tour/10.py", "print([a])\n"),
-        ("a.py", "print(a < b)\n"),
-      ],
-    )
+    write_workshop([], first_steps, [lesson_entry("tour", ["z.py", "tour/", "a.py"])])
+    write_files([
+      ("z.py", "import math\n"),
+      ("tour/a.py", "print(a[0])\n"),
+      ("tour/B.PY", "print(a[1:])\n"),
+      ("tour/2.py", "print(a - b)\n"),
+      ("tour/10.py", "print([a])\n"),
+      ("a.py", "print(a < b)\n"),
+    ])
     expect run_command("check w --max-new 3") == printed(1, [
       "lesson tour introduces 6 concepts, and the limit is 3: import, list, arithmetic, slicing, indexing, comparison",
       "0 early uses and 1 overloaded lesson.",
@@ -1300,22 +1201,20 @@ test "a folder's examples take its place in the list, sorted by character code" 
 
 test "a folder's other files and folders teach nothing" with scenarios {
   with_workshop(() => {
-    write_files(
-      [
-        lesson_entry("lists", ["day1/lists"], [("tail", "solutions/tail.py")]),
-        lesson_entry("loops", ["day1/loops/"]),
-      ],
-      [
-        ("day1/lists/make.py", "odds = [1, 3, 5]\n"),
-        ("day1/lists/old/slices.py", "print(odds[1:])\n"),
-        ("day1/lists/older.py/slices.py", "print(odds[1:])\n"),
-        ("day1/lists/.draft.py", "print(odds[0])\n"),
-        ("day1/lists/make.py.bak", "for n in odds:\n    print(n)\n"),
-        ("day1/lists/make.ipynb", notebook("odds[0]")),
-        ("day1/loops/each.py", "for n in odds:\n    print(n)\n"),
-        ("solutions/tail.py", "print(odds[0])\nfor n in odds[1:]:\n    print([n])\n"),
-      ],
-    )
+    write_workshop([], first_steps, [
+      lesson_entry("lists", ["day1/lists"], [("tail", "solutions/tail.py")]),
+      lesson_entry("loops", ["day1/loops/"]),
+    ])
+    write_files([
+      ("day1/lists/make.py", "odds = [1, 3, 5]\n"),
+      ("day1/lists/old/slices.py", "print(odds[1:])\n"),
+      ("day1/lists/older.py/slices.py", "print(odds[1:])\n"),
+      ("day1/lists/.draft.py", "print(odds[0])\n"),
+      ("day1/lists/make.py.bak", "for n in odds:\n    print(n)\n"),
+      ("day1/lists/make.ipynb", notebook("odds[0]")),
+      ("day1/loops/each.py", "for n in odds:\n    print(n)\n"),
+      ("solutions/tail.py", "print(odds[0])\nfor n in odds[1:]:\n    print([n])\n"),
+    ])
     expect run_command("check w") == printed(1, [
       "solutions/tail.py:1: exercise tail needs indexing, which no lesson teaches",
       "solutions/tail.py:2: exercise tail needs slicing, which no lesson teaches",
@@ -1327,31 +1226,27 @@ test "a folder's other files and folders teach nothing" with scenarios {
 
 test "a folder's examples import libraries and teach their names" with scenarios {
   with_workshop(() => {
-    write_files(
-      [
-        lesson_entry("first", ["first"]),
-        lesson_entry("arrays", ["arrays"], [("own-plot", "solutions/own-plot.py")]),
-        lesson_entry("files", ["files.py"]),
-        lesson_entry("plots", ["plots"], [("spread", "solutions/spread.py")]),
-      ],
-      [
-        ("first/load.py", "import numpy as np\nprint(np.loadtxt('a.csv'))\n"),
-        ("arrays/1_load.py", "data = np.loadtxt('a.csv')\n"),
-        ("arrays/2_stats.py", "print(np.std(data, axis=0), np.mean(data))\n"),
-        (
-          "solutions/own-plot.py",
-          "from matplotlib.pyplot import plot, show\nplot(np.std(data, axis=0))\nshow()\n",
-        ),
-        ("files.py", "import glob\nprint(glob.glob('*.csv'))\n"),
-        (
-          "plots/line.py",
-          "import matplotlib.pyplot\nmatplotlib.pyplot.plot(data)\nmatplotlib.pyplot.show()\n",
-        ),
-        ("solutions/spread.py", "print(numpy.std(numpy.loadtxt('b.csv')))\n"),
-      ],
-      basics,
-      `"libraries": ["numpy as np", "matplotlib.pyplot", "glob"],`,
-    )
+    write_workshop(["numpy as np", "matplotlib.pyplot", "glob"], basics, [
+      lesson_entry("first", ["first"]),
+      lesson_entry("arrays", ["arrays"], [("own-plot", "solutions/own-plot.py")]),
+      lesson_entry("files", ["files.py"]),
+      lesson_entry("plots", ["plots"], [("spread", "solutions/spread.py")]),
+    ])
+    write_files([
+      ("first/load.py", "import numpy as np\nprint(np.loadtxt('a.csv'))\n"),
+      ("arrays/1_load.py", "data = np.loadtxt('a.csv')\n"),
+      ("arrays/2_stats.py", "print(np.std(data, axis=0), np.mean(data))\n"),
+      (
+        "solutions/own-plot.py",
+        "from matplotlib.pyplot import plot, show\nplot(np.std(data, axis=0))\nshow()\n",
+      ),
+      ("files.py", "import glob\nprint(glob.glob('*.csv'))\n"),
+      (
+        "plots/line.py",
+        "import matplotlib.pyplot\nmatplotlib.pyplot.plot(data)\nmatplotlib.pyplot.show()\n",
+      ),
+      ("solutions/spread.py", "print(numpy.std(numpy.loadtxt('b.csv')))\n"),
+    ])
     expect run_command("plan w own-plot spread --max-new 2") == printed(0, [
       "1. lesson arrays: numpy (loadtxt, mean, std), keyword-argument",
       "2. exercise spread",
@@ -1364,17 +1259,15 @@ test "a folder's examples import libraries and teach their names" with scenarios
 
 test "a folder that gives no example is refused" with scenarios {
   with_workshop(() => {
-    write_files(
-      [
-        lesson_entry("filters", ["intro.py"], [("one", "intro.py")]),
-        lesson_entry("second", ["intro.py", "tables"]),
-      ],
-      [
-        ("intro.py", "x = 1\n"),
-        ("tables/readings.csv", "1,2\n"),
-        ("tables/old/load.py", "x = 2\n"),
-      ],
-    )
+    write_workshop([], first_steps, [
+      lesson_entry("filters", ["intro.py"], [("one", "intro.py")]),
+      lesson_entry("second", ["intro.py", "tables"]),
+    ])
+    write_files([
+      ("intro.py", "x = 1\n"),
+      ("tables/readings.csv", "1,2\n"),
+      ("tables/old/load.py", "x = 2\n"),
+    ])
     expect_all_refuse(
       "tables: the folder has no examples, which are .py files other than solutions"
     )
@@ -1383,10 +1276,10 @@ test "a folder that gives no example is refused" with scenarios {
 
 test "an example that's refused is named with its folder" with scenarios {
   with_workshop(() => {
-    write_files(
-      [lesson_entry("filters", [each("loops", "loops/")], [("one", "one.py")])],
-      [("loops/a.py", "x = 1\n"), ("loops/b.py", "x = 1\nfor n in\n"), ("one.py", "")],
-    )
+    write_workshop([], first_steps, [
+      lesson_entry("filters", [each("loops", "loops/")], [("one", "one.py")]),
+    ])
+    write_files([("loops/a.py", "x = 1\n"), ("loops/b.py", "x = 1\nfor n in\n"), ("one.py", "")])
     expect_all_refuse("loops/b.py:2: invalid syntax")
     write_file("w/loops/b.py", notebook("x = 1"))
     expect run_command("check w") == refused_as_notebook("loops/b.py")
@@ -1399,14 +1292,17 @@ test "an example that's refused is named with its folder" with scenarios {
 test "a solution that's kept in a folder teaches nothing, unless it's listed by name"
     with scenarios {
   with_workshop(() => {
-    files: List<(Str, Str)> = [
+    write_files([
       ("lists/make.py", "odds = [1, 3, 5]\n"),
       ("lists/tail.py", "print(odds[1:])\n"),
       ("lists/first.py", "print(odds[0])\n"),
-    ]
+    ])
 
     later = lesson_entry("later", [], [("first", "./lists/first.py")])
-    write_files([lesson_entry("lists", ["lists"], [("tail", "lists/tail.py")]), later], files)
+    write_workshop([], first_steps, [
+      lesson_entry("lists", ["lists"], [("tail", "lists/tail.py")]),
+      later,
+    ])
     expect run_command("check w") == printed(1, [
       "lists/tail.py:1: exercise tail needs slicing, which no lesson teaches",
       "./lists/first.py:1: exercise first needs indexing, which no lesson teaches",
@@ -1415,26 +1311,23 @@ test "a solution that's kept in a folder teaches nothing, unless it's listed by 
 
     write_file("w/lists/copy.py", "print(odds[0])\n")
     lists = lesson_entry("lists", ["lists", "lists/tail.py"], [("tail", "lists/tail.py")])
-    write_files([lists, later], files)
+    write_workshop([], first_steps, [lists, later])
     expect run_command("check w") == printed(0, ["0 early uses and 0 overloaded lessons."])
   })
 }
 
 test "an earlier lesson's solution teaches in the lesson that lists it by name" with scenarios {
   with_workshop(() => {
-    write_files(
-      [
-        lesson_entry("one", ["one"], [("copy", "two/recap.py")]),
-        lesson_entry("two", ["two", "two/recap.py"], [("again", "two/again.py")]),
-      ],
-      [
-        ("one/a.py", "print(x)\n"),
-        ("two/b.py", "print(y)\n"),
-        ("two/recap.py", "print(x[:])\n"),
-        ("two/again.py", "print(y[:])\n"),
-      ],
-      "call",
-    )
+    write_workshop([], "call", [
+      lesson_entry("one", ["one"], [("copy", "two/recap.py")]),
+      lesson_entry("two", ["two", "two/recap.py"], [("again", "two/again.py")]),
+    ])
+    write_files([
+      ("one/a.py", "print(x)\n"),
+      ("two/b.py", "print(y)\n"),
+      ("two/recap.py", "print(x[:])\n"),
+      ("two/again.py", "print(y[:])\n"),
+    ])
     expect run_command("check w") == printed(1, [
       "two/recap.py:1: exercise copy needs slicing, which isn't taught until lesson two",
       "1 early use and 0 overloaded lessons.",
@@ -1485,10 +1378,15 @@ fn replace_file(path: Path) { io.save(path, io.read(path)) }
 
 test "a solution that's saved during a run doesn't teach its own exercise" with scenarios {
   with_workshop(() => {
-    write_files(
-      [lesson_entry("one", ["one"]), lesson_entry("two", ["two"], [("x", "two/s.py")])],
-      [("one/1.py", "print(x)\n"), ("two/e.py", "print(x)\n"), ("two/s.py", "print(x[:])\n")],
-    )
+    write_workshop([], first_steps, [
+      lesson_entry("one", ["one"]),
+      lesson_entry("two", ["two"], [("x", "two/s.py")]),
+    ])
+    write_files([
+      ("one/1.py", "print(x)\n"),
+      ("two/e.py", "print(x)\n"),
+      ("two/s.py", "print(x[:])\n"),
+    ])
     right = printed(1, [
       "two/s.py:1: exercise x needs slicing, which no lesson teaches",
       "1 early use and 0 overloaded lessons.",
@@ -1504,15 +1402,16 @@ test "a solution that's saved during a run doesn't teach its own exercise" with 
 
 test "an example that's saved just after a solution isn't taken for it" with scenarios {
   with_workshop(() => {
-    write_files(
-      [lesson_entry("one", ["one"]), lesson_entry("two", ["two"], [("x", "sol/s.py")])],
-      [
-        ("one/1.py", "print(x)\n"),
-        ("two/e.py", "print(x)\n"),
-        ("two/f.py", "y[:]\n"),
-        ("sol/s.py", "print(x[:])\n"),
-      ],
-    )
+    write_workshop([], first_steps, [
+      lesson_entry("one", ["one"]),
+      lesson_entry("two", ["two"], [("x", "sol/s.py")]),
+    ])
+    write_files([
+      ("one/1.py", "print(x)\n"),
+      ("two/e.py", "print(x)\n"),
+      ("two/f.py", "y[:]\n"),
+      ("sol/s.py", "print(x[:])\n"),
+    ])
 
     // A real disk gives the example's new file the inode that the solution's old one had.
     answers = interrupted_answers(() => {
@@ -1600,15 +1499,11 @@ const saved_files: List<(Str, Str)> = [
 
 fn with_saved_files(scene: fn(CommandResult)) {
   with_workshop(() => {
-    write_files(
-      [
-        lesson_entry("one", ["intro.py", "one"]),
-        lesson_entry("two", ["two"], [("s", "./two/s.py"), ("t", "sol/t.py")]),
-      ],
-      saved_files,
-      "{basics} chained-indexing",
-      `"libraries": ["glob"],`,
-    )
+    write_workshop(["glob"], "{basics} chained-indexing", [
+      lesson_entry("one", ["intro.py", "one"]),
+      lesson_entry("two", ["two"], [("s", "./two/s.py"), ("t", "sol/t.py")]),
+    ])
+    write_files(saved_files)
     scene(printed(1, [
       "./two/s.py:2: exercise s needs comparison, which no lesson teaches",
       "sol/t.py:2: exercise t needs set, which no lesson teaches",
