@@ -1,6 +1,7 @@
 // Writes workshops for the tests that run the whole program. Each is in the folder w.
 import json { Json }
 import server/scenarios { write_file }
+import ./main { with_empty_disk }
 
 data Manifest is Json {
   libraries: List<Text>,
@@ -22,6 +23,9 @@ pub data Lesson {
 Lesson is Json { skip files }
 
 pub data Exercise is Json { name: Text, solution: Text }
+
+// Prior knowledge for the tests that are about something else.
+pub const basics = "number string assignment call attribute method-call import from-import"
 
 pub fn own_concept(name: Str, pattern: Str) -> Concept { Concept { name, patterns: [pattern] } }
 
@@ -68,4 +72,50 @@ pub fn write_lesson(prior: Str, example: Str, exercises: [(Str, Str)]) {
 
 pub fn write_files(files: [(Str, Str)]) {
   for (path, text) in files { write_file("w/{path}", text) }
+}
+
+// A notebook is JSON, which Python reads as one dictionary, with the code inside its strings.
+pub fn notebook(code: Str) -> Text {
+  cell = `{"cell_type": "code", "execution_count": null, "source": ["CODE"]}`.replace("CODE", code)
+  `{"cells": [CELL], "metadata": {}, "nbformat": 4, "nbformat_minor": 5}`.replace("CELL", cell)
+}
+
+// The sample's workshop.json is text, so that a test can put a mistake in it.
+const sample_manifest = """
+  \{
+    "prior_knowledge": ["assignment", "number"],
+    "lessons": [
+      \{"name": "lists", "examples": ["lists.py"], "exercises": [\{"name": "tail", "solution": "tail.py"}]},
+      \{"name": "loops", "examples": ["loops.py"], "exercises": [\{"name": "last", "solution": "last.py"}]},
+      \{"name": "slices", "examples": ["slices.py"], "exercises": [\{"name": "each", "solution": "each.py"}]}
+    ]
+  }
+  """
+
+// The exercise tail needs slicing two lessons too soon.
+pub fn with_sample(scene: fn()) {
+  with_empty_disk(() => {
+    write_files([
+      ("workshop.json", sample_manifest),
+      ("lists.py", "a = [1, 2]\nb = a[0]\n"),
+      ("tail.py", "a = [1, 2]\nb = a[1:]\n"),
+      ("loops.py", "for a in [1, 2]:\n  print(a)\n"),
+      ("last.py", "for a in [1, 2]:\n  b = a\n"),
+      ("slices.py", "a = [1, 2]\nprint(a[:1])\n"),
+      ("each.py", "for a in b[1:]:\n  c = a[0]\n"),
+    ])
+    write_file("outside.py", "")
+    scene()
+  })
+}
+
+// Writes the sample's workshop.json with this one change.
+pub fn edit_manifest(from: Str, to: Str) {
+  expect sample_manifest.contains(from)
+  write_file("w/workshop.json", sample_manifest.replace(from, to))
+}
+
+pub fn add_concept(name: Str, pattern: Str) {
+  concepts = json.encode([own_concept(name, pattern)])
+  edit_manifest(`"lessons"`, "\"concepts\": {concepts}, \"lessons\"")
 }

@@ -1,7 +1,6 @@
 // These tests run the real main and the real Python, on a simulated disk.
 import file_details
 import io
-import json
 import random { Rng }
 import shlex
 import sim
@@ -9,57 +8,32 @@ import tasks
 import server/scenarios {
   CommandResult, main_host, read_file, run_command, start_command, write_file,
 }
-import ./fixtures { lesson, lesson_entry, own_concept, write_files, write_lesson, write_workshop }
+import ./fixtures {
+  add_concept, basics, edit_manifest, lesson, lesson_entry, notebook, own_concept, with_sample,
+  write_files, write_lesson, write_workshop,
+}
 import ./printouts { Draft, Printout }
 import ./versions
 
-const manifest = """
-  \{
-    "prior_knowledge": ["assignment", "number"],
-    "lessons": [
-      \{"name": "lists", "examples": ["lists.py"], "exercises": [\{"name": "tail", "solution": "tail.py"}]},
-      \{"name": "loops", "examples": ["loops.py"], "exercises": [\{"name": "last", "solution": "last.py"}]},
-      \{"name": "slices", "examples": ["slices.py"], "exercises": [\{"name": "each", "solution": "each.py"}]}
-    ]
-  }
-  """
+pub fn with_empty_disk(scene: fn()) { scenarios.run(main, autostart: false, scene) }
 
-// The exercise tail needs slicing two lessons too soon.
-fn with_workshop(scene: fn()) {
-  files: List<(Str, [u8])> = [
-    ("w/workshop.json", manifest),
-    ("w/lists.py", "a = [1, 2]\nb = a[0]\n"),
-    ("w/tail.py", "a = [1, 2]\nb = a[1:]\n"),
-    ("w/loops.py", "for a in [1, 2]:\n  print(a)\n"),
-    ("w/last.py", "for a in [1, 2]:\n  b = a\n"),
-    ("w/slices.py", "a = [1, 2]\nprint(a[:1])\n"),
-    ("w/each.py", "for a in b[1:]:\n  c = a[0]\n"),
-    ("outside.py", ""),
-  ]
-
-  scenarios.run(main, autostart: false, files: files, scene)
-}
-
-fn edit_manifest(from: Str, to: Str) {
-  expect manifest.contains(from)
-  write_file("w/workshop.json", manifest.replace(from, to))
-}
-
-fn add_concept(name: Str, pattern: Str) {
-  concepts = json.encode([own_concept(name, pattern)])
-  edit_manifest(`"lessons"`, "\"concepts\": {concepts}, \"lessons\"")
-}
-
-fn printed(exit_code: u8, lines: [Str]) -> CommandResult {
+pub fn printed(exit_code: u8, lines: [Str]) -> CommandResult {
   CommandResult { exit_code, stdout: lines.join("\n") + "\n" }
 }
 
-fn refused(message: Str) -> CommandResult {
+pub fn refused(message: Str) -> CommandResult {
   CommandResult { exit_code: 2, stderr: "taught: {message}\n" }
 }
 
+// The workshop has to have a lesson called filters, and an exercise called one.
+pub fn expect_all_refuse(message: Str) {
+  for command in ["check w", "skip w filters", "plan w one", "concepts w"] {
+    expect run_command(command) == refused(message)
+  }
+}
+
 test "check reports each early use, and when its concept is taught" with scenarios {
-  with_workshop(() => {
+  with_sample(() => {
     write_file("w/last.py", "for a in b:\n  for c in a:\n    d = c\n")
     expect run_command("check w") == printed(1, [
       "tail.py:2: exercise tail needs slicing, which isn't taught until lesson slices",
@@ -70,7 +44,7 @@ test "check reports each early use, and when its concept is taught" with scenari
 }
 
 test "an example or prior knowledge mends an early use" (is_prior: Bool) with scenarios {
-  with_workshop(() => {
+  with_sample(() => {
     if is_prior {
       edit_manifest(`"number"`, `"number", "slicing"`)
     } else {
@@ -82,7 +56,7 @@ test "an example or prior knowledge mends an early use" (is_prior: Bool) with sc
 }
 
 test "check reports a lesson that's over the workshop's limit, or the option's" with scenarios {
-  with_workshop(() => {
+  with_sample(() => {
     edit_manifest(`"number"],`, `"number", "slicing"], "max_new_concepts": 1,`)
     expect run_command("check w") == printed(1, [
       "lesson lists introduces 2 concepts, and the limit is 1: list, indexing",
@@ -95,7 +69,7 @@ test "check reports a lesson that's over the workshop's limit, or the option's" 
 }
 
 test "the limit is 6 unless it's set" with scenarios {
-  with_workshop(() => {
+  with_sample(() => {
     write_file("w/lists.py", "a = [1][0][1:] + b.c")
     expect run_command("check w").exit_code == 0
     write_file("w/lists.py", "a = [1][0][1:] + b.c + ''")
@@ -104,7 +78,7 @@ test "the limit is 6 unless it's set" with scenarios {
 }
 
 test "a workshop's own concepts are checked too" with scenarios {
-  with_workshop(() => {
+  with_sample(() => {
     add_concept("sum", "Name(id='sum')")
     write_file("w/tail.py", "a = sum\n")
     expect run_command("check w") == printed(1, [
@@ -116,7 +90,7 @@ test "a workshop's own concepts are checked too" with scenarios {
 
 test "a pattern that could never match is refused, so that no exercise passes on it"
     with scenarios {
-  with_workshop(() => {
+  with_sample(() => {
     for (pattern, reason) in [
       ("Call(args=Constant(value='w'))", "the field value never holds 'w'"),
       ("Call(func='print')", "the field func never holds 'print'"),
@@ -141,7 +115,7 @@ test "a pattern that could never match is refused, so that no exercise passes on
 }
 
 test "a pattern for None in a case, or for a name such as µ, finds it" with scenarios {
-  with_workshop(() => {
+  with_sample(() => {
     for (pattern, code) in [
       ("MatchSingleton(value=None)", "match a:\n  case None: b"),
       ("Name(id='\u{b5}')", "a = 1\n\u{b5} = 2"),
@@ -153,8 +127,15 @@ test "a pattern for None in a case, or for a name such as µ, finds it" with sce
   })
 }
 
+test "a workshop needs only lessons, and a lesson only a name" with scenarios {
+  with_empty_disk(() => {
+    write_file("w/workshop.json", `{"lessons": [{"name": "talk"}]}`)
+    expect run_command("check w") == printed(0, ["0 early uses and 0 overloaded lessons."])
+  })
+}
+
 test "a mistake in workshop.json is refused" with scenarios {
-  with_workshop(() => {
+  with_sample(() => {
     for (from, to, message) in [
       (`"number"`, `"numbers"`, "prior_knowledge: the catalog has no concept called numbers"),
       (`"loops"`, `"lists"`, "two lessons are called lists"),
@@ -183,7 +164,7 @@ test "a mistake in workshop.json is refused" with scenarios {
 }
 
 test "a path that has .. is refused for that, even if it stays inside" with scenarios {
-  with_workshop(() => {
+  with_sample(() => {
     write_file("w/lessons/b.py", "a = 2\n")
     edit_manifest("lists.py", "lessons/../lists.py")
     expect run_command("check w")
@@ -192,7 +173,7 @@ test "a path that has .. is refused for that, even if it stays inside" with scen
 }
 
 test "a file that's missing or isn't Python is refused" with scenarios {
-  with_workshop(() => {
+  with_sample(() => {
     expect run_command("check x") == refused("x/workshop.json: no such file or folder")
     write_file("w/each.py", "a = 1\n%matplotlib inline\n")
     expect run_command("check w") == refused("each.py:2: invalid syntax")
@@ -202,17 +183,11 @@ test "a file that's missing or isn't Python is refused" with scenarios {
 }
 
 test "a null character is refused, even where the file's encoding hides it" with scenarios {
-  with_workshop(() => {
+  with_sample(() => {
     write_file("w/last.py", "# coding: utf-7\n#+AAA-\nwhile a: b\n")
     expect run_command("plan w last")
       == refused("last.py: source code string cannot contain null bytes")
   })
-}
-
-// A notebook is JSON, which Python reads as one dictionary, with the code inside its strings.
-fn notebook(code: Str) -> Text {
-  cell = `{"cell_type": "code", "execution_count": null, "source": ["CODE"]}`.replace("CODE", code)
-  `{"cells": [CELL], "metadata": {}, "nbformat": 4, "nbformat_minor": 5}`.replace("CELL", cell)
 }
 
 fn refused_as_notebook(file: Str) -> CommandResult {
@@ -220,7 +195,7 @@ fn refused_as_notebook(file: Str) -> CommandResult {
 }
 
 test "a notebook is refused, as an example or as a solution" with scenarios {
-  with_workshop(() => {
+  with_sample(() => {
     write_file("w/intro.ipynb", notebook("x = 1"))
     write_file("w/tail.ipynb", notebook("for a in b[1:]: print(a)"))
     write_file(
@@ -238,7 +213,7 @@ test "a notebook is refused, as an example or as a solution" with scenarios {
 
 test "no command passes on a notebook, wherever it's listed and however it's spelled"
     with scenarios {
-  with_workshop(() => {
+  with_sample(() => {
     name = each("a.ipynb", "a.IPYNB", "a.py.iPyNb", ".ipynb", "week 1/é.Ipynb")
     write_file("w/{name}", notebook("while a: b"))
 
@@ -255,7 +230,7 @@ test "no command passes on a notebook, wherever it's listed and however it's spe
 }
 
 test "a notebook is refused under another name" with scenarios {
-  with_workshop(() => {
+  with_empty_disk(() => {
     write_file("w/tail.json", notebook("for a in b[1:]: print(a)"))
     write_file(
       "w/workshop.json",
@@ -272,7 +247,7 @@ test "a notebook is refused under another name" with scenarios {
 }
 
 test "code that contains a notebook, and JSON that isn't one, are read as Python" with scenarios {
-  with_workshop(() => {
+  with_empty_disk(() => {
     write_lesson("number string list", "", [
       ("empty", `blank = {"cells": [], "nbformat": 4}`),
       ("counts", `{"cells": 120, "about": {"nbformat": 4}}`),
@@ -287,7 +262,7 @@ test "code that contains a notebook, and JSON that isn't one, are read as Python
 }
 
 test "a file with any other name has its code read" with scenarios {
-  with_workshop(() => {
+  with_sample(() => {
     file = each("a", "a.txt", "ipynb", "a_ipynb", "a.ipynb.py", "a.ipynb/b.py")
     write_file("w/{file}", "while a: b")
     edit_manifest("last.py", file)
@@ -300,7 +275,7 @@ test "a file with any other name has its code read" with scenarios {
 const array_basics = "number comparison bitwise-operator indexing slicing multi-axis-indexing call"
 
 test "an exercise needs boolean-mask for each everyday mask" with scenarios {
-  with_workshop(() => {
+  with_empty_disk(() => {
     write_lesson(array_basics, "", [
       ("rows", "data[(t > 0) & (t < 5), :]"),
       ("valid", "data[valid & (data > 0)]"),
@@ -319,7 +294,7 @@ test "an exercise needs boolean-mask for each everyday mask" with scenarios {
 }
 
 test "a lesson that shows a mask on one axis teaches boolean-mask" with scenarios {
-  with_workshop(() => {
+  with_empty_disk(() => {
     write_lesson(array_basics, "data[keep | (t > 5), :]", [("positive", "data[data > 0]")])
     expect run_command("plan w positive") == printed(0, [
       "1. lesson only: boolean-mask",
@@ -330,7 +305,7 @@ test "a lesson that shows a mask on one axis teaches boolean-mask" with scenario
 }
 
 test "a lesson that formats text with % doesn't teach division" with scenarios {
-  with_workshop(() => {
+  with_empty_disk(() => {
     write_lesson("number string call", "print('%.2f' % mean)", [
       ("pairs", "print(count // 2)"),
       ("report", "print('%d rows' % count)"),
@@ -344,7 +319,7 @@ test "a lesson that formats text with % doesn't teach division" with scenarios {
 
 test "a % needs percent-format after text in quotes, and otherwise integer-division"
     with scenarios {
-  with_workshop(() => {
+  with_empty_disk(() => {
     write_lesson("number string call update-assignment", "", [
       ("report", "print('%d rows' % count)"),
       ("parity", "print('%d' % (n % 2))"),
@@ -363,7 +338,7 @@ test "a % needs percent-format after text in quotes, and otherwise integer-divis
 }
 
 test "a lesson that joins or repeats text doesn't teach arithmetic" with scenarios {
-  with_workshop(() => {
+  with_empty_disk(() => {
     example = "print('-' * 20)\nprint(first + ' ' + last)\nprint(first + last + '!')\nline += '.'"
     write_lesson("number string call update-assignment", example, [
       ("area", "print(a ** 2 / b)"),
@@ -377,7 +352,7 @@ test "a lesson that joins or repeats text doesn't teach arithmetic" with scenari
 }
 
 test "a + or * needs string-operator beside text, and otherwise arithmetic" with scenarios {
-  with_workshop(() => {
+  with_empty_disk(() => {
     write_lesson("number string f-string percent-format call update-assignment", "", [
       ("rule", "print('-' * (width - 2))"),
       ("rows", "print('%d rows' % n + end)"),
@@ -402,16 +377,11 @@ test "a + or * needs string-operator beside text, and otherwise arithmetic" with
 }
 
 test "a lesson that multiplies numbers doesn't prepare for repeating text" with scenarios {
-  with_workshop(() => {
-    write_file("w/sums.py", "print(2 * 3 + 1)")
-    write_file("w/text.py", "print('ab' * 3)")
-    write_file("w/banner.py", "print('=' * 20 + title + '=' * 20)")
-    write_file(
-      "w/workshop.json",
-      `{"prior_knowledge": ["number", "string", "call"], "lessons": [`
-        + `{"name": "sums", "examples": ["sums.py"]}, {"name": "text", "examples": ["text.py"],`
-        + `"exercises": [{"name": "banner", "solution": "banner.py"}]}]}`,
-    )
+  with_empty_disk(() => {
+    write_workshop([], "number string call", [
+      lesson("sums", "print(2 * 3 + 1)"),
+      lesson("text", "print('ab' * 3)", [("banner", "print('=' * 20 + title + '=' * 20)")]),
+    ])
     expect run_command("plan w banner") == printed(0, [
       "1. lesson text: string-operator",
       "2. exercise banner",
@@ -421,7 +391,7 @@ test "a lesson that multiplies numbers doesn't prepare for repeating text" with 
 }
 
 test "a format spec doesn't teach string" with scenarios {
-  with_workshop(() => {
+  with_empty_disk(() => {
     write_lesson("call", `print(f'{x:.2f}')`, [("greet", "print('hello')")])
     expect run_command("check w") == printed(1, [
       "greet.py:1: exercise greet needs string, which no lesson teaches",
@@ -431,7 +401,7 @@ test "a format spec doesn't teach string" with scenarios {
 }
 
 test "a format spec doesn't need string, but needs the code inside it" with scenarios {
-  with_workshop(() => {
+  with_empty_disk(() => {
     write_lesson("call", `print(f'{x}')`, [
       ("pad", `print(f'{x:>{widths[i]}.2f}')`),
       ("label", `print(f'{x:.2f}')` + "\n" + `print(f'mean {x}')`),
@@ -447,7 +417,7 @@ test "a format spec doesn't need string, but needs the code inside it" with scen
 }
 
 test "a format spec is reported where its f-string begins" with scenarios {
-  with_workshop(() => {
+  with_empty_disk(() => {
     solution = `print(f"""Results` + "\n" + `mean: {m:.2f}""")`
     write_lesson("call", `print(f"a{b}")`, [("report", solution)])
     expect run_command("check w") == printed(1, [
@@ -458,7 +428,7 @@ test "a format spec is reported where its f-string begins" with scenarios {
 }
 
 test "a type in a type statement or a bound doesn't teach indexing, or need it" with scenarios {
-  with_workshop(() => {
+  with_empty_disk(() => {
     for (example, solution, needed) in [
       ("type V = list[float]", "items[i]", "indexing"),
       ("def f[T: list[int]](x): pass", "items[i]", "indexing"),
@@ -477,7 +447,7 @@ test "a type in a type statement or a bound doesn't teach indexing, or need it" 
 }
 
 test "an elif is told from an else with an if in it, even after a page break" with scenarios {
-  with_workshop(() => {
+  with_empty_disk(() => {
     write_lesson("if", "\x0cif a: x\nelif b: y", [
       ("chain", "if a: x\nelif b: y"),
       ("nested", "\x0cif a: x\nelse:\n if b: y"),
@@ -491,7 +461,7 @@ test "an elif is told from an else with an if in it, even after a page break" wi
 }
 
 test "skip shows where concepts go, and what breaks that didn't before" with scenarios {
-  with_workshop(() => {
+  with_sample(() => {
     expect run_command("skip w lists --max-new 2") == printed(1, [
       "list is now introduced by lesson loops",
       "indexing is no longer taught",
@@ -509,14 +479,14 @@ test "skip shows where concepts go, and what breaks that didn't before" with sce
 }
 
 test "skip needs lessons that exist" with scenarios {
-  with_workshop(() => {
+  with_sample(() => {
     expect run_command("skip w lists tail") == refused("the workshop has no lesson called tail")
     expect run_command("skip w").exit_code == 2
   })
 }
 
 test "plan keeps the necessary lessons, and moves an exercise that came too soon" with scenarios {
-  with_workshop(() => {
+  with_sample(() => {
     expect run_command("plan w tail") == printed(0, [
       "1. lesson slices: list, call, slicing",
       "2. exercise tail",
@@ -535,7 +505,7 @@ test "plan keeps the necessary lessons, and moves an exercise that came too soon
 }
 
 test "plan keeps to the limit, and says where the workshop itself doesn't" with scenarios {
-  with_workshop(() => {
+  with_sample(() => {
     expect run_command("plan w last --max-new 1") == printed(0, [
       "1. lesson lists: list, indexing",
       "2. lesson loops: for-loop, call",
@@ -548,7 +518,7 @@ test "plan keeps to the limit, and says where the workshop itself doesn't" with 
 }
 
 test "an exercise that needs only prior knowledge opens the course" with scenarios {
-  with_workshop(() => {
+  with_sample(() => {
     write_file("w/each.py", "a = 1\n")
     expect run_command("plan w last each") == printed(0, [
       "1. exercise each",
@@ -560,7 +530,7 @@ test "an exercise that needs only prior knowledge opens the course" with scenari
 }
 
 test "plan proposes nothing if an exercise is unknown, or can't be prepared for" with scenarios {
-  with_workshop(() => {
+  with_sample(() => {
     expect run_command("plan w tail lists") == refused("the workshop has no exercise called lists")
     write_file("w/last.py", "while a:\n  b = a\n")
     expect run_command("plan w tail last") == printed(1, [
@@ -575,7 +545,7 @@ fn has_row(result: CommandResult, row: Str) -> Bool {
 }
 
 test "concepts lists the catalog, and where a workshop first teaches each" with scenarios {
-  with_workshop(() => {
+  with_sample(() => {
     expect has_row(run_command("concepts"), "nested-loop a loop inside a loop")
     names = run_command("concepts").stdout.lines().filter_map(line => line.words().first())
     expect names.join(" ").contains(" format-spec percent-format string-operator ")
@@ -591,7 +561,7 @@ test "concepts lists the catalog, and where a workshop first teaches each" with 
 }
 
 fn with_draft(draft: Draft, scene: fn()) {
-  scenarios.run(main, autostart: false, () => {
+  with_empty_disk(() => {
     for file, text in draft.files { write_file("w/{file}", text) }
     scene()
   })
@@ -641,7 +611,7 @@ test "no command passes if any one file can't be parsed, even one that it doesn'
 }
 
 test "a name that's nearly right is refused, wherever it comes" with scenarios {
-  with_workshop(() => {
+  with_sample(() => {
     for near in ["LAST", "las", "last2", "last ", " last", "last.py", "last,tail", "l*", "loops"] {
       for names in [[near, "tail"], ["tail", near]] {
         expect run_command("plan w {shlex.join(names)}")
@@ -659,7 +629,7 @@ test "a name that's nearly right is refused, wherever it comes" with scenarios {
 }
 
 test "a name that looks like an option can follow --" with scenarios {
-  with_workshop(() => {
+  with_sample(() => {
     edit_manifest(`"last"`, `"--max-new"`)
     expect run_command("plan w -- --max-new") == printed(0, [
       "1. lesson loops: list, for-loop, call",
@@ -669,10 +639,8 @@ test "a name that looks like an option can follow --" with scenarios {
   })
 }
 
-const basics = "number string assignment call attribute method-call import from-import"
-
 test "an exercise needs the library names that it uses, however they're imported" with scenarios {
-  with_workshop(() => {
+  with_empty_disk(() => {
     write_workshop(["numpy as np", "glob"], "{basics} numpy.pi numpy.linalg.norm", [
       lesson(
         "arrays",
@@ -699,7 +667,7 @@ test "an exercise needs the library names that it uses, however they're imported
 
 test "a fragment's names stand for their modules, unless it gives them another meaning"
     with scenarios {
-  with_workshop(() => {
+  with_empty_disk(() => {
     write_workshop(["numpy as np", "matplotlib.pyplot as plt", "time"], basics, [
       lesson(
         "intro",
@@ -725,7 +693,7 @@ test "a fragment's names stand for their modules, unless it gives them another m
 
 test "library names come between the other concepts of their line and those of the next"
     with scenarios {
-  with_workshop(() => {
+  with_empty_disk(() => {
     write_workshop(["numpy as np"], basics, [
       lesson("a", "import numpy", [("b", "np.e, a\n[np.a]")]),
     ])
@@ -736,7 +704,7 @@ test "library names come between the other concepts of their line and those of t
 
 test "a malformed entry is refused, and so is prior knowledge that isn't a library name in full"
     with scenarios {
-  with_workshop(() => {
+  with_empty_disk(() => {
     write_workshop(["numpy np"], "", [lesson("a", "import numpy")])
     expect run_command("check w")
       == refused(`workshop.json: libraries: "numpy np" isn't a module, or a module as a short name`)
@@ -749,15 +717,8 @@ test "a malformed entry is refused, and so is prior knowledge that isn't a libra
   })
 }
 
-// The workshop has to have a lesson called filters, and an exercise called one.
-fn expect_all_refuse(message: Str) {
-  for command in ["check w", "skip w filters", "plan w one", "concepts w"] {
-    expect run_command(command) == refused(message)
-  }
-}
-
 test "a file that imports * from a listed library is refused" with scenarios {
-  with_workshop(() => {
+  with_empty_disk(() => {
     write_workshop(["numpy"], basics, [
       lesson("filters", "import numpy", [
         ("one", "x = 1"),
@@ -771,7 +732,7 @@ test "a file that imports * from a listed library is refused" with scenarios {
 }
 
 test "a file that gives an imported name another meaning is refused" with scenarios {
-  with_workshop(() => {
+  with_empty_disk(() => {
     write_workshop(["scipy"], basics, [
       lesson("filters", "from scipy import signal\nsignal = signal.detrend(data)", [
         ("one", "x = 1"),
@@ -784,7 +745,7 @@ test "a file that gives an imported name another meaning is refused" with scenar
 }
 
 test "a library that no file imports is refused, even if a fragment uses it" with scenarios {
-  with_workshop(() => {
+  with_empty_disk(() => {
     for code in [
       "import numpy as np\nprint(np.diff(data))",
       "np.diff, nunpy.diff",
@@ -800,7 +761,7 @@ test "a library that no file imports is refused, even if a fragment uses it" wit
 }
 
 test "any file may be the one that imports a library, whole or in part" with scenarios {
-  with_workshop(() => {
+  with_empty_disk(() => {
     for code in ["import scipy", "import scipy.fft as f", "from scipy.stats import norm"] {
       for (example, solution) in [(code, ""), ("", code)] {
         write_workshop(["scipy.signal as s"], basics, [
@@ -818,7 +779,7 @@ fn short_name_refusal(module: Str, name: Str) -> Text {
 }
 
 test "a short name that no file imports or uses is refused" with scenarios {
-  with_workshop(() => {
+  with_empty_disk(() => {
     lessons = [
       lesson("filters", "import numpy as np\nprint(np.zeros(3))", [
         ("one", "print(np.diff(data))"),
@@ -834,7 +795,7 @@ test "a short name that no file imports or uses is refused" with scenarios {
 
 test "any file may be the one that has a short name, and a library name in an annotation doesn't count"
     with scenarios {
-  with_workshop(() => {
+  with_empty_disk(() => {
     write_workshop(plotting, "{basics} function-definition type-hint", [
       lesson(
         "intro",
@@ -855,7 +816,7 @@ fn fragment_refusal(place: Str, name: Str, origin: Str, importer: Str) -> Text {
 
 test "a fragment is refused if it uses a name that another file imports as something else"
     with scenarios {
-  with_workshop(() => {
+  with_empty_disk(() => {
     write_workshop(["glob"], basics, [
       lesson("filters", "from glob import glob\nprint(glob('*.csv'))", [
         ("one", "pattern = '*.txt'\nprint(glob(pattern))"),
@@ -880,7 +841,7 @@ test "a fragment is refused if it uses a name that another file imports as somet
 
 test "a name that another file imports is accepted if it's listed, imported or the file's own"
     with scenarios {
-  with_workshop(() => {
+  with_empty_disk(() => {
     write_workshop(["datetime", "pathlib.Path as Path"], basics, [
       lesson("dates", "from datetime import datetime\nprint(datetime.now())", [
         ("stamp", "from datetime import datetime\nstamp = datetime.now()"),
@@ -900,7 +861,7 @@ test "a name that another file imports is accepted if it's listed, imported or t
 }
 
 test "every other refusal comes before a fragment's" with scenarios {
-  with_workshop(() => {
+  with_empty_disk(() => {
     first = lesson("filters", "np.pi", [("one", "import numpy as np")])
     write_workshop(["numpy"], basics, [first, lesson("last", "for")])
     expect_all_refuse("last.py:1: invalid syntax")
@@ -917,7 +878,7 @@ test "every other refusal comes before a fragment's" with scenarios {
 
 test "a fragment isn't refused for a name in an annotation, or one that no file imports"
     with scenarios {
-  with_workshop(() => {
+  with_empty_disk(() => {
     write_workshop(["numpy"], "{basics} type-hint", [
       lesson("a", "import numpy as np\nfrom math import pi", [
         ("b", "x: np.ndarray = pn.diff(pi, y.np)"),
@@ -994,7 +955,7 @@ test "a fragment is refused, or is read just as it would be with the other files
 ) with scenarios {
   var rng = random.new(seed)
   scripts = List.filled_by(2 * rng.between(1, 2), at => draw_script(edit rng, "s{at}"))
-  with_workshop(() => {
+  with_empty_disk(() => {
     write_scripts(scripts, lists_np)
     answer = run_command("check w")
     if first_fragment_refusal(scripts, lists_np) is some(message) {
@@ -1015,7 +976,7 @@ test "a fragment is refused, or is read just as it would be with the other files
 }
 
 test "a workshop's own concept can't be named like a name under a listed library" with scenarios {
-  with_workshop(() => {
+  with_empty_disk(() => {
     lessons = [lesson("filters", "import numpy as np", [("one", "")])]
     for name in ["numpy.diff", "numpy.fancy-index"] {
       write_workshop(["numpy as np"], basics, lessons, [own_concept(name, "Slice")])
@@ -1035,7 +996,7 @@ const plotting: List<Str> = ["numpy as np", "matplotlib.pyplot as plt"]
 
 test "a lesson's names from one library count as one concept, and are listed together"
     with scenarios {
-  with_workshop(() => {
+  with_empty_disk(() => {
     write_workshop(plotting, basics.replace(" import", ""), [
       lesson(
         "arrays",
@@ -1057,7 +1018,7 @@ test "a lesson's names from one library count as one concept, and are listed tog
 
 test "skip names each library name in full, and one more from a library adds nothing to a lesson"
     with scenarios {
-  with_workshop(() => {
+  with_empty_disk(() => {
     write_workshop(plotting, basics, [
       lesson(
         "plots",
@@ -1080,7 +1041,7 @@ test "skip names each library name in full, and one more from a library adds not
 }
 
 test "plan keeps the lessons that teach the library names, and groups them" with scenarios {
-  with_workshop(() => {
+  with_empty_disk(() => {
     lessons = [
       lesson("first", "import numpy as np\nprint(np.loadtxt('a.csv'))"),
       lesson("arrays", "data = np.loadtxt('a.csv')\nprint(np.std(data, axis=0), np.mean(data))", [
@@ -1114,7 +1075,7 @@ test "plan keeps the lessons that teach the library names, and groups them" with
 
 test "a library counts apart from a concept of the same name, and a dot alone makes no group"
     with scenarios {
-  with_workshop(() => {
+  with_empty_disk(() => {
     lessons = [lesson("a", "import string\nstring.digits\n'b'\nstring.whitespace[:]")]
     write_workshop(["string"], "import attribute slicing", lessons, [
       own_concept("my.slice", "Slice"),
@@ -1127,7 +1088,7 @@ test "a library counts apart from a concept of the same name, and a dot alone ma
 }
 
 test "concepts ends with the library names that a workshop uses or declares" with scenarios {
-  with_workshop(() => {
+  with_empty_disk(() => {
     lessons = [
       lesson("a", "import numpy, glob\nfrom numpy import unused\nnp.pi, np.zeros", [
         ("b", "np.Inf, np.e"),
@@ -1167,7 +1128,7 @@ test "with libraries too, check, skip and plan print what the model does" (seed:
 const first_steps = "number string assignment call"
 
 test "a folder stands for the examples in it" with scenarios {
-  with_workshop(() => {
+  with_empty_disk(() => {
     write_workshop([], first_steps, [
       lesson_entry("loops", ["loops"], [("total", "solutions/total.py")]),
     ])
@@ -1182,7 +1143,7 @@ test "a folder stands for the examples in it" with scenarios {
 }
 
 test "a folder's examples take its place in the list, sorted by character code" with scenarios {
-  with_workshop(() => {
+  with_empty_disk(() => {
     write_workshop([], first_steps, [lesson_entry("tour", ["z.py", "tour/", "a.py"])])
     write_files([
       ("z.py", "import math\n"),
@@ -1200,7 +1161,7 @@ test "a folder's examples take its place in the list, sorted by character code" 
 }
 
 test "a folder's other files and folders teach nothing" with scenarios {
-  with_workshop(() => {
+  with_empty_disk(() => {
     write_workshop([], first_steps, [
       lesson_entry("lists", ["day1/lists"], [("tail", "solutions/tail.py")]),
       lesson_entry("loops", ["day1/loops/"]),
@@ -1225,7 +1186,7 @@ test "a folder's other files and folders teach nothing" with scenarios {
 }
 
 test "a folder's examples import libraries and teach their names" with scenarios {
-  with_workshop(() => {
+  with_empty_disk(() => {
     write_workshop(["numpy as np", "matplotlib.pyplot", "glob"], basics, [
       lesson_entry("first", ["first"]),
       lesson_entry("arrays", ["arrays"], [("own-plot", "solutions/own-plot.py")]),
@@ -1258,7 +1219,7 @@ test "a folder's examples import libraries and teach their names" with scenarios
 }
 
 test "a folder that gives no example is refused" with scenarios {
-  with_workshop(() => {
+  with_empty_disk(() => {
     write_workshop([], first_steps, [
       lesson_entry("filters", ["intro.py"], [("one", "intro.py")]),
       lesson_entry("second", ["intro.py", "tables"]),
@@ -1275,7 +1236,7 @@ test "a folder that gives no example is refused" with scenarios {
 }
 
 test "an example that's refused is named with its folder" with scenarios {
-  with_workshop(() => {
+  with_empty_disk(() => {
     write_workshop([], first_steps, [
       lesson_entry("filters", [each("loops", "loops/")], [("one", "one.py")]),
     ])
@@ -1291,7 +1252,7 @@ test "an example that's refused is named with its folder" with scenarios {
 
 test "a solution that's kept in a folder teaches nothing, unless it's listed by name"
     with scenarios {
-  with_workshop(() => {
+  with_empty_disk(() => {
     write_files([
       ("lists/make.py", "odds = [1, 3, 5]\n"),
       ("lists/tail.py", "print(odds[1:])\n"),
@@ -1317,7 +1278,7 @@ test "a solution that's kept in a folder teaches nothing, unless it's listed by 
 }
 
 test "an earlier lesson's solution teaches in the lesson that lists it by name" with scenarios {
-  with_workshop(() => {
+  with_empty_disk(() => {
     write_workshop([], "call", [
       lesson_entry("one", ["one"], [("copy", "two/recap.py")]),
       lesson_entry("two", ["two", "two/recap.py"], [("again", "two/again.py")]),
@@ -1377,7 +1338,7 @@ fn interrupted_answers(save: concurrent fn()) -> List<CommandResult> {
 fn replace_file(path: Path) { io.save(path, io.read(path)) }
 
 test "a solution that's saved during a run doesn't teach its own exercise" with scenarios {
-  with_workshop(() => {
+  with_empty_disk(() => {
     write_workshop([], first_steps, [
       lesson_entry("one", ["one"]),
       lesson_entry("two", ["two"], [("x", "two/s.py")]),
@@ -1401,7 +1362,7 @@ test "a solution that's saved during a run doesn't teach its own exercise" with 
 }
 
 test "an example that's saved just after a solution isn't taken for it" with scenarios {
-  with_workshop(() => {
+  with_empty_disk(() => {
     write_workshop([], first_steps, [
       lesson_entry("one", ["one"]),
       lesson_entry("two", ["two"], [("x", "sol/s.py")]),
@@ -1498,7 +1459,7 @@ const saved_files: List<(Str, Str)> = [
 ]
 
 fn with_saved_files(scene: fn(CommandResult)) {
-  with_workshop(() => {
+  with_empty_disk(() => {
     write_workshop(["glob"], "{basics} chained-indexing", [
       lesson_entry("one", ["intro.py", "one"]),
       lesson_entry("two", ["two"], [("s", "./two/s.py"), ("t", "sol/t.py")]),
