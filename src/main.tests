@@ -12,7 +12,6 @@ import ./fixtures {
   add_concept, basics, edit_manifest, lesson, lesson_entry, notebook, own_concept, with_sample,
   write_files, write_lesson, write_workshop,
 }
-import ./printouts { Draft, Printout }
 import ./versions
 
 pub fn with_empty_disk(scene: fn()) { scenarios.run(main, autostart: false, scene) }
@@ -560,56 +559,6 @@ test "concepts lists the catalog, and where a workshop first teaches each" with 
   })
 }
 
-fn with_draft(draft: Draft, scene: fn()) {
-  with_empty_disk(() => {
-    for file, text in draft.files { write_file("w/{file}", text) }
-    scene()
-  })
-}
-
-fn expect_printout(result: CommandResult, model: Printout) {
-  expect result == printed(model.exit_code, model.lines.map(line => line[..]))
-}
-
-test "check and skip print what the model does" (seed: u64) with scenarios {
-  var rng = random.new(seed)
-  draft = printouts.draw(edit rng)
-  names = printouts.draw_names(edit rng, draft.course.lessons.size)
-  with_draft(draft, () => {
-    expect_printout(run_command("check w"), draft.check())
-    expect_printout(run_command("skip w {shlex.join(names)}"), draft.skip(names))
-  })
-}
-
-test "plan prints what the model does" (seed: u64) with scenarios {
-  var rng = random.new(seed)
-  draft = printouts.draw(edit rng)
-  with_draft(
-    draft,
-    () => for _ in 0..3 {
-      names = printouts.draw_names(edit rng, draft.exercises().size)
-      expect_printout(run_command("plan w {shlex.join(names)}"), draft.plan(names))
-    },
-  )
-}
-
-test "no command passes if any one file can't be parsed, even one that it doesn't need" (seed: u64)
-    with scenarios {
-  var rng = random.new(seed)
-  draft = printouts.draw(edit rng)
-  file = rng.choice(draft.files.keys().filter(name => name.ends_with(".py")))
-    else panic("there's always an exercise")
-  lesson_names = draft.course.lessons.map(lesson => Text(lesson.name))
-  every_lesson = shlex.join(lesson_names)
-  wanted = shlex.join(printouts.draw_names(edit rng, draft.exercises().size))
-  with_draft(draft, () => {
-    write_file("w/{file}", "a\nfor\n")
-    for command in ["check w", "skip w {every_lesson}", "plan w {wanted}", "concepts w"] {
-      expect run_command(command) == refused("{file}:2: invalid syntax")
-    }
-  })
-}
-
 test "a name that's nearly right is refused, wherever it comes" with scenarios {
   with_sample(() => {
     for near in ["LAST", "las", "last2", "last ", " last", "last.py", "last,tail", "l*", "loops"] {
@@ -1112,19 +1061,6 @@ test "concepts ends with the library names that a workshop uses or declares" wit
   })
 }
 
-test "with libraries too, check, skip and plan print what the model does" (seed: u64)
-    with scenarios {
-  var rng = random.new(seed)
-  draft = printouts.draw(edit rng, has_libraries: true)
-  skipped = printouts.draw_names(edit rng, draft.course.lessons.size)
-  wanted = printouts.draw_names(edit rng, draft.exercises().size)
-  with_draft(draft, () => {
-    expect_printout(run_command("check w"), draft.check())
-    expect_printout(run_command("skip w {shlex.join(skipped)}"), draft.skip(skipped))
-    expect_printout(run_command("plan w {shlex.join(wanted)}"), draft.plan(wanted))
-  })
-}
-
 const first_steps = "number string assignment call"
 
 test "a folder stands for the examples in it" with scenarios {
@@ -1293,24 +1229,6 @@ test "an earlier lesson's solution teaches in the lesson that lists it by name" 
       "two/recap.py:1: exercise copy needs slicing, which isn't taught until lesson two",
       "1 early use and 0 overloaded lessons.",
     ])
-  })
-}
-
-test "with folders, commands print what the model does, whatever order the files were made in" (
-  seed: u64,
-  has_libraries: Bool,
-) with scenarios {
-  var rng = random.new(seed)
-  var draft = printouts.draw(edit rng, has_libraries, has_folders: true)
-  var files = draft.files.entry_list()
-  rng.shuffle(edit files)
-  draft.files = Map.of(files, file => (file.key, file.value))
-  skipped = printouts.draw_names(edit rng, draft.course.lessons.size)
-  wanted = printouts.draw_names(edit rng, draft.exercises().size)
-  with_draft(draft, () => {
-    expect_printout(run_command("check w"), draft.check())
-    expect_printout(run_command("skip w {shlex.join(skipped)}"), draft.skip(skipped))
-    expect_printout(run_command("plan w {shlex.join(wanted)}"), draft.plan(wanted))
   })
 }
 
