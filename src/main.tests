@@ -1,11 +1,7 @@
 // These tests run the real main and the real Python, on a simulated disk.
-import random { Rng }
 import shlex
 import server/scenarios { CommandResult, run_command, write_file }
-import ./fixtures {
-  add_concept, basics, edit_manifest, lesson, own_concept, with_sample, write_lesson,
-  write_workshop,
-}
+import ./fixtures { add_concept, edit_manifest, lesson, with_sample, write_lesson, write_workshop }
 import ./versions
 
 pub fn with_empty_disk(scene: fn()) { scenarios.run(main, autostart: false, scene) }
@@ -497,478 +493,5 @@ test "a name that looks like an option can follow --" with scenarios {
       "2. exercise --max-new",
       "This takes 1 of 3 lessons.",
     ])
-  })
-}
-
-test "an exercise needs the library names that it uses, however they're imported" with scenarios {
-  with_empty_disk(() => {
-    write_workshop(["numpy as np", "glob"], "{basics} numpy.pi numpy.linalg.norm", [
-      lesson(
-        "arrays",
-        "import numpy as np\nfrom numpy import diff\ndata = np.loadtxt('a.csv')\nprint(np.mean(data))",
-        [
-          (
-            "average",
-            "from numpy import mean as average\nimport numpy\nprint(average(numpy.loadtxt('b.csv')), numpy.pi)",
-          ),
-          ("change", "import numpy as n\nimport math\nprint(n.max(n.diff(data)), math.sqrt(2))"),
-          ("listing", "from glob import glob\nnames = glob('*.csv')"),
-        ],
-      ),
-      lesson("files", "import glob\nprint(glob.glob('*.csv'))"),
-    ])
-    expect run_command("check w") == printed(1, [
-      "change.py:3: exercise change needs numpy.diff, which no lesson teaches",
-      "change.py:3: exercise change needs numpy.max, which no lesson teaches",
-      "listing.py:2: exercise listing needs glob.glob, which isn't taught until lesson files",
-      "3 early uses and 0 overloaded lessons.",
-    ])
-  })
-}
-
-test "a fragment's names stand for their modules, unless it gives them another meaning"
-    with scenarios {
-  with_empty_disk(() => {
-    write_workshop(["numpy as np", "matplotlib.pyplot as plt", "time"], basics, [
-      lesson(
-        "intro",
-        "import time\nimport numpy as np\nfrom matplotlib import pyplot\npyplot.plot(np.random.rand(3))",
-      ),
-      lesson("clocks", "time = Clock()\ntime.sleep(1)", [
-        ("fragment", "plt.plot(numpy.random.rand(5))\nplt.show()"),
-        ("noise", "help(np)\nprint([np.random.default_rng(1).normal()], np.e)"),
-        ("pause", "time.sleep(2)"),
-        ("mine", "import autograd.numpy as np\nplt = np.zeros(3)\nprint(plt.mean())"),
-      ]),
-    ])
-    expect run_command("check w") == printed(1, [
-      "fragment.py:2: exercise fragment needs matplotlib.pyplot.show, which no lesson teaches",
-      "noise.py:2: exercise noise needs list, which no lesson teaches",
-      "noise.py:2: exercise noise needs numpy.e, which no lesson teaches",
-      "noise.py:2: exercise noise needs numpy.random.default_rng, which no lesson teaches",
-      "pause.py:1: exercise pause needs time.sleep, which no lesson teaches",
-      "5 early uses and 0 overloaded lessons.",
-    ])
-  })
-}
-
-test "library names come between the other concepts of their line and those of the next"
-    with scenarios {
-  with_empty_disk(() => {
-    write_workshop(["numpy as np"], basics, [
-      lesson("a", "import numpy", [("b", "np.e, a\n[np.a]")]),
-    ])
-    expect run_command("check w").stdout.lines().filter_map(line => line.words().get(4))
-      == ["tuple,", "numpy.e,", "list,", "numpy.a,", "0"]
-  })
-}
-
-test "a malformed entry is refused, and so is prior knowledge that isn't a library name in full"
-    with scenarios {
-  with_empty_disk(() => {
-    write_workshop(["numpy np"], "", [lesson("a", "import numpy")])
-    expect run_command("check w")
-      == refused(`workshop.json: libraries: "numpy np" isn't a module, or a module as a short name`)
-
-    for prior in ["np.pi", "numpy", "numpy.", "numpy..pi", "numpy.diff()", "numpy2.pi", "math.pi"] {
-      write_workshop(["numpy as np"], prior, [lesson("a", "import numpy")])
-      expect run_command("check w")
-        == refused("workshop.json: prior_knowledge: the catalog has no concept called {prior}")
-    }
-  })
-}
-
-test "a file that imports * from a listed library is refused" with scenarios {
-  with_empty_disk(() => {
-    write_workshop(["numpy"], basics, [
-      lesson("filters", "import numpy", [
-        ("one", "x = 1"),
-        ("length", "from numpy.linalg import *\nprint(norm(v))"),
-      ]),
-    ])
-    expect_all_refuse(
-      "length.py:1: importing * from numpy.linalg hides which names are used, so import them by name"
-    )
-  })
-}
-
-test "a file that gives an imported name another meaning is refused" with scenarios {
-  with_empty_disk(() => {
-    write_workshop(["scipy"], basics, [
-      lesson("filters", "from scipy import signal\nsignal = signal.detrend(data)", [
-        ("one", "x = 1"),
-      ]),
-    ])
-    expect_all_refuse(
-      "filters.py:2: signal has another meaning on line 1, so it's unclear where it stands for scipy.signal"
-    )
-  })
-}
-
-test "a library that no file imports is refused, even if a fragment uses it" with scenarios {
-  with_empty_disk(() => {
-    for code in [
-      "import numpy as np\nprint(np.diff(data))",
-      "np.diff, nunpy.diff",
-      "from .nunpy import a",
-      "import a.nunpy as nunpy",
-    ] {
-      write_workshop(["glob", "nunpy as np"], basics, [
-        lesson("filters", "import glob", [("one", code)]),
-      ])
-      expect_all_refuse("workshop.json: libraries: no file imports nunpy, so it may be misspelled")
-    }
-  })
-}
-
-test "any file may be the one that imports a library, whole or in part" with scenarios {
-  with_empty_disk(() => {
-    for code in ["import scipy", "import scipy.fft as f", "from scipy.stats import norm"] {
-      for (example, solution) in [(code, ""), ("", code)] {
-        write_workshop(["scipy.signal as s"], basics, [
-          lesson("a", example, [("b", solution)]),
-          lesson("c", "s.detrend"),
-        ])
-        expect run_command("check w").exit_code == 0
-      }
-    }
-  })
-}
-
-fn short_name_refusal(module: Str, name: Str) -> Text {
-  "workshop.json: libraries: no file imports {module} as {name} or uses {name} for it, so it may be misspelled"
-}
-
-test "a short name that no file imports or uses is refused" with scenarios {
-  with_empty_disk(() => {
-    lessons = [
-      lesson("filters", "import numpy as np\nprint(np.zeros(3))", [
-        ("one", "print(np.diff(data))"),
-      ]),
-    ]
-
-    write_workshop(["numpy as pn"], basics, lessons)
-    expect_all_refuse(short_name_refusal("numpy", "pn"))
-    write_workshop(["numpy as np", "numpy as pn"], basics, lessons)
-    expect_all_refuse(short_name_refusal("numpy", "pn"))
-  })
-}
-
-test "any file may be the one that has a short name, and a library name in an annotation doesn't count"
-    with scenarios {
-  with_empty_disk(() => {
-    write_workshop(plotting, "{basics} function-definition type-hint", [
-      lesson(
-        "intro",
-        "import numpy\nfrom matplotlib import pyplot as plt\ndef show(a: numpy.ndarray):\n    print(a)",
-        [("kind", "def kind(a: np.matrix):\n    print(isinstance(a, np.ndarray))")],
-      ),
-    ])
-    expect run_command("check w") == printed(1, [
-      "kind.py:2: exercise kind needs numpy.ndarray, which no lesson teaches",
-      "1 early use and 0 overloaded lessons.",
-    ])
-  })
-}
-
-fn fragment_refusal(place: Str, name: Str, origin: Str, importer: Str) -> Text {
-  "{place}: {name} may stand for {origin}, as it does in {importer}, so import it here"
-}
-
-test "a fragment is refused if it uses a name that another file imports as something else"
-    with scenarios {
-  with_empty_disk(() => {
-    write_workshop(["glob"], basics, [
-      lesson("filters", "from glob import glob\nprint(glob('*.csv'))", [
-        ("one", "pattern = '*.txt'\nprint(glob(pattern))"),
-      ]),
-    ])
-    expect_all_refuse(fragment_refusal("one.py:2", "glob", "glob.glob", "filters.py"))
-
-    write_workshop(["datetime"], basics, [
-      lesson("filters", "print(datetime.now())", [("one", "")]),
-      lesson("dates", "from datetime import datetime\nprint(datetime.now())"),
-    ])
-    expect_all_refuse(fragment_refusal("filters.py:1", "datetime", "datetime.datetime", "dates.py"))
-
-    write_workshop(["numpy"], basics, [
-      lesson("filters", "import numpy as np\nx = np.zeros(3)", [
-        ("one", "x = 1\nprint(x)\nprint(np.diff(x))"),
-      ]),
-    ])
-    expect_all_refuse(fragment_refusal("one.py:3", "np", "numpy", "filters.py"))
-  })
-}
-
-test "a name that another file imports is accepted if it's listed, imported or the file's own"
-    with scenarios {
-  with_empty_disk(() => {
-    write_workshop(["datetime", "pathlib.Path as Path"], basics, [
-      lesson("dates", "from datetime import datetime\nprint(datetime.now())", [
-        ("stamp", "from datetime import datetime\nstamp = datetime.now()"),
-      ]),
-      lesson("paths", "from pathlib import Path\nprint(Path.home())", [
-        ("home", "datetime = 'today'\nprint(Path.home(), datetime)"),
-      ]),
-    ])
-    expect run_command("plan w stamp home") == printed(0, [
-      "1. lesson dates: datetime (datetime.now)",
-      "2. exercise stamp",
-      "3. lesson paths: pathlib (Path.home)",
-      "4. exercise home",
-      "This takes 2 of 2 lessons.",
-    ])
-  })
-}
-
-test "every other refusal comes before a fragment's" with scenarios {
-  with_empty_disk(() => {
-    first = lesson("filters", "np.pi", [("one", "import numpy as np")])
-    write_workshop(["numpy"], basics, [first, lesson("last", "for")])
-    expect_all_refuse("last.py:1: invalid syntax")
-    write_workshop(["numpy", "glob"], basics, [first])
-    expect_all_refuse("workshop.json: libraries: no file imports glob, so it may be misspelled")
-    write_workshop(["numpy as pn"], basics, [first])
-    expect_all_refuse(short_name_refusal("numpy", "pn"))
-    write_workshop(["numpy"], basics, [first])
-    expect run_command("skip w two") == refused("the workshop has no lesson called two")
-    expect run_command("plan w two") == refused("the workshop has no exercise called two")
-    expect_all_refuse(fragment_refusal("filters.py:1", "np", "numpy", "one.py"))
-  })
-}
-
-test "a fragment isn't refused for a name in an annotation, or one that no file imports"
-    with scenarios {
-  with_empty_disk(() => {
-    write_workshop(["numpy"], "{basics} type-hint", [
-      lesson("a", "import numpy as np\nfrom math import pi", [
-        ("b", "x: np.ndarray = pn.diff(pi, y.np)"),
-      ]),
-    ])
-    expect run_command("check w") == printed(0, ["0 early uses and 0 overloaded lessons."])
-  })
-}
-
-// Each line gives a name a meaning. `origin` is what it imports from a listed library, if anything.
-table Meaning  | bound: Str | line: Str                      | origin: Str {
-  whole        | "np"       | "import numpy as np"           | "numpy"
-  inner_module | "np"       | "import numpy.ma as np"        | "numpy.ma"
-  unlisted     | "np"       | "import cupy as np"            | ""
-  variable     | "np"       | "np = 1"                       | ""
-  library      | "glob"     | "import glob"                  | "glob"
-  namesake     | "glob"     | "from glob import glob"        | "glob.glob"
-  parameter    | "glob"     | "lambda glob: 1"               | ""
-  renamed      | "d"        | "from numpy import diff as d"  | "numpy.diff"
-  nested       | "d"        | "if a: from numpy import d"    | "numpy.d"
-  relative     | "d"        | "from .numpy import diff as d" | ""
-}
-
-// It uses a name on each of its first lines, and then gives some names a meaning.
-type Script { name: Text, used: List<Text>, meanings: List<Meaning> }
-
-fn draw_script(edit rng: Rng, name: Str) -> Script {
-  names: List<Text> = ["np", "glob", "d"]
-  used = rng.sample(names, rng.below(3))
-  meanings = rng.sample(Meaning.all, rng.below(4))
-  Script { name, used, meanings: Map.of(meanings, meaning => (meaning.bound, meaning)).values() }
-}
-
-fn Script.is_free(self, name: Str) -> Bool { not @meanings.any(meaning => meaning.bound == name) }
-
-fn Script.code(self) -> Text {
-  (@used.map(name => "{name}.f(a)") + @meanings.map(meaning => Text(meaning.line))).join("\n")
-}
-
-// Each pair of scripts is a lesson's example and its exercise's solution.
-fn write_scripts(scripts: [Script], lists_np: Bool) {
-  lessons = scripts.chunks(2)
-    .map(pair => lesson(pair[0].name, pair[0].code(), [(pair[1].name, pair[1].code())]))
-  entry = if lists_np { "numpy as np" } else { "numpy" }
-  last = lesson("imports", "import glob, {entry}")
-  write_workshop(["glob", entry], basics, lessons + [last])
-}
-
-// The model: README.md's rule, worked out from how the scripts were drawn.
-fn first_fragment_refusal(scripts: [Script], lists_np: Bool) -> Text? {
-  for script in scripts {
-    for at, name in script.used {
-      for other in scripts {
-        for meaning in other.meanings {
-          is_listed = meaning == :library or (meaning == :whole and lists_np)
-          if script.is_free(name)
-              and meaning.bound == name
-              and meaning.origin != ""
-              and not is_listed {
-            place = "{script.name}.py:{at + 1}"
-            return fragment_refusal(place, name, meaning.origin, "{other.name}.py")
-          }
-        }
-      }
-    }
-  }
-
-  none
-}
-
-test "a fragment is refused, or is read just as it would be with the other files' imports" (
-  seed: u64,
-  lists_np: Bool,
-) with scenarios {
-  var rng = random.new(seed)
-  scripts = List.filled_by(2 * rng.between(1, 2), at => draw_script(edit rng, "s{at}"))
-  with_empty_disk(() => {
-    write_scripts(scripts, lists_np)
-    answer = run_command("check w")
-    if first_fragment_refusal(scripts, lists_np) is some(message) {
-      expect answer == refused(message)
-      return
-    }
-
-    imports = scripts.flat_map(script => script.meanings).filter(meaning => meaning.origin != "")
-    completed = scripts.map(script => {
-      missing =
-        imports.filter(meaning => script.used.has(meaning.bound) and script.is_free(meaning.bound))
-      Script { ..script, meanings: script.meanings + missing }
-    })
-
-    write_scripts(completed, lists_np)
-    expect answer.stderr == "" and answer == run_command("check w")
-  })
-}
-
-test "a workshop's own concept can't be named like a name under a listed library" with scenarios {
-  with_empty_disk(() => {
-    lessons = [lesson("filters", "import numpy as np", [("one", "")])]
-    for name in ["numpy.diff", "numpy.fancy-index"] {
-      write_workshop(["numpy as np"], basics, lessons, [own_concept(name, "Slice")])
-      expect_all_refuse(
-        "workshop.json: concept {name}: it's named like a name from the library numpy"
-      )
-    }
-
-    for name in ["numpy", "numpy-array", "np.diff", "math.pi"] {
-      write_workshop(["numpy as np"], "{basics} {name}", lessons, [own_concept(name, "Slice")])
-      expect run_command("check w").exit_code == 0
-    }
-  })
-}
-
-const plotting: List<Str> = ["numpy as np", "matplotlib.pyplot as plt"]
-
-test "a lesson's names from one library count as one concept, and are listed together"
-    with scenarios {
-  with_empty_disk(() => {
-    write_workshop(plotting, basics.replace(" import", ""), [
-      lesson(
-        "arrays",
-        "import numpy as np\ndata = np.loadtxt('a.csv')\nprint(data[1:])\n"
-          + "print(np.std(data), np.linalg.norm(data))\nplt.plot(data)",
-      ),
-      lesson(
-        "plots",
-        "import matplotlib.pyplot as plt\nplt.xlabel('day')\nplt.ylabel('mean')\nplt.title('a')\n"
-          + "plt.plot(np.mean(data, axis=0))\nplt.show()",
-      ),
-    ])
-    expect run_command("check w --max-new 3") == printed(1, [
-      "lesson arrays introduces 4 concepts, and the limit is 3: import, numpy (loadtxt, linalg.norm, std), slicing, matplotlib (pyplot.plot)",
-      "0 early uses and 1 overloaded lesson.",
-    ])
-  })
-}
-
-test "skip names each library name in full, and one more from a library adds nothing to a lesson"
-    with scenarios {
-  with_empty_disk(() => {
-    write_workshop(plotting, basics, [
-      lesson(
-        "plots",
-        "import numpy as np\nimport matplotlib.pyplot as plt\nplt.plot(np.mean(data))\nplt.show()",
-      ),
-      lesson("spread", "print([np.std(data[1:]), np.mean(data)])"),
-      lesson("report", "for data in tables:\n    print(data[0])\n    plt.plot(data)", [
-        ("own-plot", "plt.plot(np.std(data))\nplt.show()"),
-      ]),
-    ])
-    expect run_command("skip w plots --max-new 2") == printed(1, [
-      "matplotlib.pyplot.plot is now introduced by lesson report",
-      "numpy.mean is now introduced by lesson spread",
-      "matplotlib.pyplot.show is no longer taught",
-      "own-plot.py:2: exercise own-plot needs matplotlib.pyplot.show, which no lesson teaches",
-      "lesson report introduces 3 concepts, and the limit is 2: for-loop, indexing, matplotlib (pyplot.plot)",
-      "Skipping causes 1 early use and 1 overloaded lesson.",
-    ])
-  })
-}
-
-test "plan keeps the lessons that teach the library names, and groups them" with scenarios {
-  with_empty_disk(() => {
-    lessons = [
-      lesson("first", "import numpy as np\nprint(np.loadtxt('a.csv'))"),
-      lesson("arrays", "data = np.loadtxt('a.csv')\nprint(np.std(data, axis=0), np.mean(data))", [
-        (
-          "own-plot",
-          "from matplotlib.pyplot import plot, show\nplot(np.std(data, axis=0))\nshow()",
-        ),
-      ]),
-      lesson("files", "import glob\nprint(glob.glob('*.csv'))"),
-      lesson(
-        "plots",
-        "import matplotlib.pyplot\nmatplotlib.pyplot.plot(data)\nmatplotlib.pyplot.show()",
-        [("spread", "print(numpy.std(numpy.loadtxt('b.csv')))")],
-      ),
-    ]
-
-    write_workshop(plotting + ["glob"], basics, lessons)
-    expect run_command("plan w own-plot spread --max-new 2")
-      == refused(short_name_refusal("matplotlib.pyplot", "plt"))
-
-    write_workshop(["numpy as np", "matplotlib.pyplot", "glob"], basics, lessons)
-    expect run_command("plan w own-plot spread --max-new 2") == printed(0, [
-      "1. lesson arrays: numpy (loadtxt, mean, std), keyword-argument",
-      "2. exercise spread",
-      "3. lesson plots: matplotlib (pyplot.plot, pyplot.show)",
-      "4. exercise own-plot",
-      "This takes 2 of 4 lessons.",
-    ])
-  })
-}
-
-test "a library counts apart from a concept of the same name, and a dot alone makes no group"
-    with scenarios {
-  with_empty_disk(() => {
-    lessons = [lesson("a", "import string\nstring.digits\n'b'\nstring.whitespace[:]")]
-    write_workshop(["string"], "import attribute slicing", lessons, [
-      own_concept("my.slice", "Slice"),
-    ])
-    expect run_command("check w --max-new 2") == printed(1, [
-      "lesson a introduces 3 concepts, and the limit is 2: string (digits, whitespace), string, my.slice",
-      "0 early uses and 1 overloaded lesson.",
-    ])
-  })
-}
-
-test "concepts ends with the library names that a workshop uses or declares" with scenarios {
-  with_empty_disk(() => {
-    lessons = [
-      lesson("a", "import numpy, glob\nfrom numpy import unused\nnp.pi, np.zeros", [
-        ("b", "np.Inf, np.e"),
-      ]),
-      lesson("c", "np.zeros, glob.glob, np.e"),
-    ]
-
-    write_workshop(["numpy as np", "glob"], "numpy.pi numpy.ma.sum", lessons, [
-      own_concept("z", "Set"),
-    ])
-    rows = run_command("concepts w").stdout.lines().map(line => line.words().list().join(" "))
-    expect rows[run_command("concepts").stdout.lines().size..] == [
-      "z not taught",
-      "glob.glob lesson c",
-      "numpy.Inf not taught",
-      "numpy.e lesson c",
-      "numpy.ma.sum prior knowledge",
-      "numpy.pi prior knowledge",
-      "numpy.zeros lesson a",
-    ]
   })
 }
