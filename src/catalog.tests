@@ -1,8 +1,20 @@
 import random { Rng }
 import ./forms { Form, Hole }
-import ./programs { Code, Program }
+import ./programs { Code, Program, simplest_expressions }
 import ./syntax { Python }
 import ./versions
+
+// Gives each concept that the source has, and the line at which it's sighted.
+pub fn first_lines_in(catalog: Catalog, source: Str) -> Map<Text, Int> {
+  sightings = catalog.recognize(Python.parse(source))
+  lines = Map.of(sightings, sighting => (Text(sighting.concept), Int(sighting.line)))
+  expect (source, lines.size) == (source, sightings.size)  // None is sighted twice.
+  lines
+}
+
+pub fn concepts_in(catalog: Catalog, source: Str) -> Set<Text> {
+  Set.of(first_lines_in(catalog, source).keys())
+}
 
 // Each sample has exactly the concepts beside it, so it also shows what isn't mistaken for another.
 const samples: List<(Text, Text)> = [
@@ -102,7 +114,7 @@ const samples: List<(Text, Text)> = [
 test "each sample has the concepts that a reader would see in it" {
   catalog = Catalog.built_in(Python.kinds())
   for (source, expected) in samples {
-    found = catalog.recognize(Python.parse(source)).map(sighting => sighting.concept).sorted()
+    found = concepts_in(catalog, source).keys().sorted()
     expect (source, found.join(" ")) == (source, expected.words().list().sorted().join(" "))
   }
 }
@@ -138,10 +150,6 @@ test "an added concept can't have a wrong pattern, or a name that's taken" {
     [Definition { name: "slicing", patterns: ["Call"] }],
     Python.kinds(),
   ) fails InvalidConcept { name: "slicing", .. }
-}
-
-fn has_concept(catalog: Catalog, source: Str, concept: Str) -> Bool {
-  catalog.recognize(Python.parse(source)).any(sighting => sighting.concept == concept)
 }
 
 // An expression to use as an index.
@@ -188,7 +196,7 @@ fn Part.is_mask(self) -> Bool {
 fn expect_mask_rule(catalog: Catalog, part: Part) {
   for place in ["data[?]", "data[?, :]", "data[:, ?]", "data[0, ?, i] = 0"] {
     source = place.replace("?", part.source())
-    expect (source, has_concept(catalog, source, "boolean-mask")) == (source, part.is_mask())
+    expect (source, concepts_in(catalog, source).has("boolean-mask")) == (source, part.is_mask())
   }
 }
 
@@ -215,7 +223,8 @@ test "a comparison or a ~ counts however it's wrapped, on either side" {
 
 // Says whether the source has percent-format, and whether it has integer-division.
 fn formats_and_divides(catalog: Catalog, source: Str) -> (Bool, Bool) {
-  (has_concept(catalog, source, "percent-format"), has_concept(catalog, source, "integer-division"))
+  found = concepts_in(catalog, source)
+  (found.has("percent-format"), found.has("integer-division"))
 }
 
 test "formatting any text in quotes is percent-format, and never division" {
@@ -275,7 +284,7 @@ table Operand   | source: Str           | is_text: Bool | has_string_operator: B
 // An operator between these operands is one concept or the other, and leaves theirs alone.
 fn expect_text_rule(catalog: Catalog, source: Str, operands: [Operand]) {
   has_text = operands.any(operand => operand.is_text)
-  found = catalog.recognize(Python.parse(source)).map(sighting => sighting.concept)
+  found = concepts_in(catalog, source)
   expect (source, found.has("string-operator"), found.has("arithmetic"))
     == (
       source,
@@ -334,16 +343,15 @@ test "a workshop's own pattern sees an operator on text as it sees any other" {
   )
   catalog = Catalog([Definition { name: "own", patterns: [pattern] }], Python.kinds())
   for operand in ["'a'", "2"] {
-    expect has_concept(catalog, template.replace("?", operand), "own") == is_found
+    expect concepts_in(catalog, template.replace("?", operand)).has("own") == is_found
   }
 }
 
 fn expect_models_concepts(catalog: Catalog, code: Code) { expect_concepts(catalog, Program(code)) }
 
 fn expect_concepts(catalog: Catalog, program: Program) {
-  found = catalog.recognize(Python.parse(program.source)).map(seen => "{seen.concept}:{seen.line}")
-  expected = program.first_lines.map((concept, line) => "{concept}:{line}")
-  expect "{program.source} has {found.sorted()}" == "{program.source} has {expected.sorted()}"
+  expect (program.source, first_lines_in(catalog, program.source))
+    == (program.source, program.first_lines)
 }
 
 test "each form has the model's concepts, in each hole of each other form" {
@@ -432,10 +440,6 @@ table Piece      | source: Str         | concepts: Str {
   inner_f_string | `{f'{a:.2f}':>9}`   | "format-spec"
 }
 
-fn concepts_in(catalog: Catalog, source: Str) -> Set<Text> {
-  Set.of(catalog.recognize(Python.parse(source)).map(sighting => Text(sighting.concept)))
-}
-
 test "an f-string has string just for text outside its format specs" (pieces: List<Piece>) {
   source = "f\"{pieces.map(piece => piece.source).join("")}\""
   var expected = Set.of(pieces.flat_map(piece => piece.concepts.words().map(word => Text(word))))
@@ -459,24 +463,16 @@ test "a format spec is sighted where its f-string begins, and code inside it on 
 ) {
   before = pieces.map(((gap, piece)) => "{gap.source}{piece.source}").join("") + last_gap.source
   source = "print(\n f\"\"\"{before}\{a:\{b[c]}}\"\"\")"
-  found = Catalog.built_in(Python.kinds()).recognize(Python.parse(source))
-  lines = Map.of(found, sighting => (Text(sighting.concept), sighting.line))
+  lines = first_lines_in(Catalog.built_in(Python.kinds()), source)
   expect (source, lines["f-string"], lines["format-spec"], lines["indexing"])
     == (source, 2, 2, 2 + before.count("\n"))
 }
-
-// Each is on one line, and has no double quotes.
-fn simplest_expressions() -> List<Program> {
-  programs.forms_for(:expression).map(form => Program(programs.simplest(form)))
-}
-
-fn Program.expression(self) -> Str { @source.trim_prefix("a; ") }
 
 test "code between braces in a format spec has just the concepts that it has elsewhere" {
   catalog = Catalog.built_in(Python.kinds())
   place = each(`f"{a:{?}}"`, `f"{a:>{?}.2f}"`, `f"{a:{b}.{?:d}f}"`)
   for program in simplest_expressions() {
-    source = place.replace("?", program.expression())
+    source = place.replace("?", program.source)
     expect (source, concepts_in(catalog, source))
       == (source, Set.of(program.first_lines.keys() + ["f-string", "format-spec"]))
   }
@@ -512,7 +508,7 @@ test "a type is a type-hint wherever it stands, and no concept or name inside it
   for (place, around) in places_for_types() {
     expected = Set.of("type-hint {around}".words().map(word => Text(word)))
     for program in simplest_expressions() {
-      source = place.replace("?", program.expression())
+      source = place.replace("?", program.source)
       expect (source, concepts_in(catalog, source)) == (source, expected)
       expect (source, Python.file_names(source).mentions.filter(used => used.first != "y"))
         == (source, [])

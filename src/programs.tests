@@ -38,9 +38,10 @@ pub fn draw(edit rng: Rng, hole: Hole, depth: Int) -> Code {
   Code { form, parts: form.holes().map(inner => draw(edit rng, inner, depth - 1)) }
 }
 
-// Code that isn't a statement is put in one.
+// Code that isn't a statement is put in one. An expression follows `a; `, so that it's never taken
+// for a docstring.
 pub fn Program.new(take code: Code) -> Program {
-  var statement = code, source = ""
+  var statement = code
   while not fits(:statement, statement.form.sort) {
     statement = match statement.form.sort {
       :target => placed_in(:assign, 0, statement)
@@ -50,9 +51,22 @@ pub fn Program.new(take code: Code) -> Program {
     }
   }
 
-  statement.write(edit source, "")
-  var first_lines = Map<Text, Int>()
-  statement.note_concepts(edit first_lines, false)
+  written(statement)
+}
+
+// Gives each form of expression, to be put inside other code. So it's in brackets, and not in a
+// statement. Each is on one line, and has no double quotes.
+pub fn simplest_expressions() -> List<Program> {
+  forms_for(:expression).map(form => {
+    expression = written(simplest(form))
+    Program { ..expression, source: "({expression.source})" }
+  })
+}
+
+fn written(take code: Code) -> Program {
+  var source = "", first_lines = Map<Text, Int>()
+  code.write(edit source, "")
+  code.note_concepts(edit first_lines, false)
   Program { source, first_lines }
 }
 
