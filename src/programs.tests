@@ -1,6 +1,7 @@
 // Python programs that are built from forms, and a plain model of their concepts. The model reads
 // how a program was built, so it needs no parser, tree or pattern.
 import random { Rng }
+import ./choices { pick }
 import ./forms { Form, Hole, fits }
 
 // It has a part for each of its form's holes. `line` is where it begins, once it's been written.
@@ -93,8 +94,6 @@ pub fn Program.laid_out(self, edit rng: Rng) -> Program {
   first_lines = Map.of_pairs(@first_lines.map((concept, line) => (concept, moved_to[line - 1])))
   Program { source, first_lines }
 }
-
-fn pick(edit rng: Rng, choices: [Str]) -> Text { choices[rng.below(choices.size)] }
 
 fn Code.write(edit self, edit source: Text, indent: Str) {
   @line = source.count("\n") + 1

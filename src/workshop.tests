@@ -2,6 +2,7 @@
 import file_details
 import random { Rng }
 import system { FakeDisk }
+import ./choices { pick }
 
 with Fs, Disk, FileInfo, FileControl = FakeDisk.new()
 
@@ -23,8 +24,6 @@ fn refusal(file: Str, is_solution: Bool) -> Text? {
   _ = load("w", none) catch e { return e.message }
   none
 }
-
-fn pick(edit rng: Rng, choices: [Str]) -> Text { choices[rng.below(choices.size)] }
 
 // Python's json module, which Jupyter uses, writes NaN and half a surrogate pair, and reads them.
 fn draw_value(edit rng: Rng, depth: Int) -> Text {
