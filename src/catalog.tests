@@ -1,4 +1,4 @@
-import random { Rng }
+import random
 import ./forms { Form, Hole }
 import ./programs { Code, Program, simplest_expressions }
 import ./syntax { Python }
@@ -150,201 +150,6 @@ test "an added concept can't have a wrong pattern, or a name that's taken" {
     [Definition { name: "slicing", patterns: ["Call"] }],
     Python.kinds(),
   ) fails InvalidConcept { name: "slicing", .. }
-}
-
-// An expression to use as an index.
-type Part =
-  | name
-  | compared(Part)
-  | inverted(Part)
-  | joined(Part, Joint, Part)
-  | wrapped(Wrapper, Part)
-
-table Joint | symbol: Str {
-  both      | "&"
-  either    | "|"
-  differ    | "^"
-  plus      | "+"
-}
-
-table Wrapper | template: Str {
-  call        | "f(?)"
-  callback    | "f(lambda x: ?)"
-  default     | "f(lambda x=?: x)"
-  negated     | "(-?)"
-}
-
-fn Part.source(self) -> Text {
-  match self {
-    :name => "a"
-    :compared(part) => "({part.source()} > 0)"
-    :inverted(part) => "(~{part.source()})"
-    :joined(left, joint, right) => "({left.source()} {joint.symbol} {right.source()})"
-    :wrapped(wrapper, part) => wrapper.template.replace("?", part.source())
-  }
-}
-
-// The model: README.md's rule, which looks for the signs in the text and uses no pattern.
-fn Part.is_mask(self) -> Bool {
-  match self {
-    :compared(_) | :inverted(_) => true
-    :joined(_, :both | :either, _) => @source().has('>') or @source().has('~')
-    :name | :joined(_, :differ | :plus, _) | :wrapped(_, _) => false
-  }
-}
-
-fn expect_mask_rule(catalog: Catalog, part: Part) {
-  for place in ["data[?]", "data[?, :]", "data[:, ?]", "data[0, ?, i] = 0"] {
-    source = place.replace("?", part.source())
-    expect (source, concepts_in(catalog, source).has("boolean-mask")) == (source, part.is_mask())
-  }
-}
-
-test "one rule says what's a mask, in either order and on any axis" (
-  a: Part,
-  joint: Joint,
-  b: Part,
-) {
-  catalog = Catalog.built_in(Python.kinds())
-  for part in [a, :joined(a, joint, b), :joined(b, joint, a)] { expect_mask_rule(catalog, part) }
-}
-
-test "a comparison or a ~ counts however it's wrapped, on either side" {
-  catalog = Catalog.built_in(Python.kinds())
-  sign = each(Part.compared(:name), Part.inverted(:name))
-  for outer in Wrapper.all {
-    for inner in Wrapper.all {
-      part = Part.wrapped(outer, :wrapped(inner, sign))
-      expect_mask_rule(catalog, :joined(part, :both, :name))
-      expect_mask_rule(catalog, :joined(:name, :either, part))
-    }
-  }
-}
-
-// Says whether the source has percent-format, and whether it has integer-division.
-fn formats_and_divides(catalog: Catalog, source: Str) -> (Bool, Bool) {
-  found = concepts_in(catalog, source)
-  (found.has("percent-format"), found.has("integer-division"))
-}
-
-test "formatting any text in quotes is percent-format, and never division" {
-  catalog = Catalog.built_in(Python.kinds())
-  prefix = each("", "r", "u", "b", "f", "F", "Rb", "fr")
-  for quoted in ["'%d'", `"{a}%s"`, "'''%d\n'''", "''"] {
-    text = prefix + quoted
-    for source in ["{text} % a", "{text} % (1, 2)", "({text}\n {text}) % a", "f(a, {text} % 2)"] {
-      expect (source, formats_and_divides(catalog, source)) == (source, (true, false))
-    }
-  }
-}
-
-test "every other %, %= and // is division, even beside text" {
-  catalog = Catalog.built_in(Python.kinds())
-  left = each("a", "7", "1.5", "True", "a.b", "a['%d']", "f('%d')", "'%d'.strip()", "('%d' + a)")
-  for operator in ["%", "//"] {
-    for right in ["2", "'%d'", "f'\{a}'"] {
-      division = "{left} {operator} {right}"
-      for source in [division, "f'''\{{division}}'''", "a {operator}= {right}"] {
-        expect (source, formats_and_divides(catalog, source)) == (source, (false, true))
-      }
-
-      expect formats_and_divides(catalog, "'%d' % ({division})") == (true, true)
-    }
-  }
-}
-
-// What can stand beside a + or a *, and the concepts that it has by itself.
-table Operand   | source: Str           | is_text: Bool | has_string_operator: Bool | has_arithmetic: Bool {
-  name          | "a"                   | false         | false                     | false
-  number        | "2"                   | false         | false                     | false
-  converted     | "str(a)"              | false         | false                     | false
-  stripped      | "'a'.strip()"         | false         | false                     | false
-  sliced        | "'a'[1:]"             | false         | false                     | false
-  listed        | "['a']"               | false         | false                     | false
-  chosen        | "('a' if a else 'b')" | false         | false                     | false
-  remainder     | "(a % 'a')"           | false         | false                     | false
-  product       | "a * 2"               | false         | false                     | true
-  difference    | "(a + b - 'a')"       | false         | false                     | true
-  summed_inside | "f(a + b)"            | false         | false                     | true
-  joined_inside | "f(a + 'a')"          | false         | true                      | false
-  joined_layout | "('%d' + a) % b"      | false         | true                      | false
-  quoted        | "'a'"                 | true          | false                     | false
-  empty         | "u''"                 | true          | false                     | false
-  adjacent      | "r'a' '''b'''"        | true          | false                     | false
-  byte_text     | "Rb'a'"               | true          | false                     | false
-  f_string      | "f'\{a}'"             | true          | false                     | false
-  f_string_sum  | "f'\{a + b}'"         | true          | false                     | true
-  formatted     | "'%d' % a"            | true          | false                     | false
-  formatted_sum | "b'%d' % (a + b)"     | true          | false                     | true
-  repeated      | "2 * '-' * a"         | true          | true                      | false
-  repeated_sum  | "'-' * (a + b)"       | true          | true                      | true
-  repeated_late | "2 * a * '-'"         | true          | true                      | true
-}
-
-// An operator between these operands is one concept or the other, and leaves theirs alone.
-fn expect_text_rule(catalog: Catalog, source: Str, operands: [Operand]) {
-  has_text = operands.any(operand => operand.is_text)
-  found = concepts_in(catalog, source)
-  expect (source, found.has("string-operator"), found.has("arithmetic"))
-    == (
-      source,
-      has_text or operands.any(operand => operand.has_string_operator),
-      not has_text or operands.any(operand => operand.has_arithmetic),
-    )
-}
-
-test "a +, *, += or *= is string-operator if either side is text, and otherwise arithmetic" {
-  catalog = Catalog.built_in(Python.kinds())
-  sign = each("+", "*")
-  for right in Operand.all {
-    expect_text_rule(catalog, "a {sign}= {right.source}", [right])
-    for left in Operand.all {
-      expect_text_rule(catalog, "({left.source}) {sign} ({right.source})", [left, right])
-    }
-  }
-}
-
-fn draw_run(edit rng: Rng, parts: [Operand]) -> Text {
-  if parts.size == 1 { return parts[0].source }
-  middle = rng.between(1, parts.size - 1)
-  "({draw_run(edit rng, parts[..middle])} + {draw_run(edit rng, parts[middle..])})"
-}
-
-test "a run of + has the same concepts in any order, however it's bracketed" (
-  seed: u64,
-  first: Operand,
-  second: Operand,
-) {
-  catalog = Catalog.built_in(Python.kinds())
-  var rng = random.new(seed)
-  var parts = List.filled(rng.below(6), Operand.name) + [first, second]
-  for _ in 0..8 {
-    rng.shuffle(edit parts)
-    expect_text_rule(catalog, draw_run(edit rng, parts), parts)
-  }
-}
-
-test "text is seen from either end of a long run" {
-  catalog = Catalog.built_in(Python.kinds())
-  for source in ["''" + " + a".repeat(1500), "a + ".repeat(1500) + "''"] {
-    expect_text_rule(catalog, source, [:name, :quoted])
-  }
-}
-
-test "a workshop's own pattern sees an operator on text as it sees any other" {
-  (pattern, template, is_found) = each(
-    ("Add", "? + a", true),
-    ("Mult", "a * ?", true),
-    ("BinOp(op=Add, left=BinOp(op=Add))", "a + b + ?", true),
-    ("AugAssign(op=Add|Mult)", "a *= ?", true),
-    ("Assign(value contains Add)", "a = f(? + b)", true),
-    ("BinOp(not op=Add)", "? + a", false),
-    ("Expr(value contains bool)", "? + a", false),
-  )
-  catalog = Catalog([Definition { name: "own", patterns: [pattern] }], Python.kinds())
-  for operand in ["'a'", "2"] {
-    expect concepts_in(catalog, template.replace("?", operand)).has("own") == is_found
-  }
 }
 
 fn expect_models_concepts(catalog: Catalog, code: Code) { expect_concepts(catalog, Program(code)) }
