@@ -1,8 +1,7 @@
 import random
 import ./forms { Form, Hole }
-import ./programs { Code, Program, simplest_expressions }
+import ./programs { Code, Program }
 import ./syntax { Python }
-import ./versions
 
 // Gives each concept that the source has, and the line at which it's sighted.
 pub fn first_lines_in(catalog: Catalog, source: Str) -> Map<Text, Int> {
@@ -226,103 +225,4 @@ test "how a program is laid out changes none of its concepts" (seed: u64) {
       expect_concepts(catalog, Program(programs.draw(edit rng, hole, depth)).laid_out(edit rng))
     }
   }
-}
-
-// What can stand between the quotes of an f-string, and the concepts that it has there.
-table Piece      | source: Str         | concepts: Str {
-  words          | "mean: "            | "string"
-  braces         | `{{a:.2f}}`         | "string"
-  field          | `{a!r}`             | ""
-  quoted_field   | `{'a'}`             | "string"
-  echoed         | `{a=}`              | "string"
-  echoed_spec    | `{a=:.2f}`          | "string format-spec"
-  empty_spec     | `{a:}`              | "format-spec"
-  plain_spec     | `{a:=10}`           | "format-spec"
-  date_spec      | `{a!s:%d of '%B'}`  | "format-spec"
-  escaped_spec   | `{a:\N{EN DASH}^9}` | "format-spec"
-  fields_in_spec | `{a:{b}.{c}f}`      | "format-spec"
-  spec_in_spec   | `{a:>{b:02}}`       | "format-spec"
-  inner_f_string | `{f'{a:.2f}':>9}`   | "format-spec"
-}
-
-test "an f-string has string just for text outside its format specs" (pieces: List<Piece>) {
-  source = "f\"{pieces.map(piece => piece.source).join("")}\""
-  var expected = Set.of(pieces.flat_map(piece => piece.concepts.words().map(word => Text(word))))
-  _ = expected.add("f-string")
-  expect (source, concepts_in(Catalog.built_in(Python.kinds()), source)) == (source, expected)
-}
-
-// What can come before a piece of an f-string that's in triple quotes and in brackets.
-table Gap       | source: Str {
-  nothing       | ""
-  line_break    | "\n"
-  escaped_break | "\\\n"
-  inside_field  | "\{a\n}"
-  next_f_string | "\"\"\"\n f\"\"\""
-  plain_string  | "\"\"\"\n 'a'\n f\"\"\""
-}
-
-test "a format spec is sighted where its f-string begins, and code inside it on its own line" (
-  pieces: List<(Gap, Piece)>,
-  last_gap: Gap,
-) {
-  before = pieces.map(((gap, piece)) => "{gap.source}{piece.source}").join("") + last_gap.source
-  source = "print(\n f\"\"\"{before}\{a:\{b[c]}}\"\"\")"
-  lines = first_lines_in(Catalog.built_in(Python.kinds()), source)
-  expect (source, lines["f-string"], lines["format-spec"], lines["indexing"])
-    == (source, 2, 2, 2 + before.count("\n"))
-}
-
-test "code between braces in a format spec has just the concepts that it has elsewhere" {
-  catalog = Catalog.built_in(Python.kinds())
-  place = each(`f"{a:{?}}"`, `f"{a:>{?}.2f}"`, `f"{a:{b}.{?:d}f}"`)
-  for program in simplest_expressions() {
-    source = place.replace("?", program.source)
-    expect (source, concepts_in(catalog, source))
-      == (source, Set.of(program.first_lines.keys() + ["f-string", "format-spec"]))
-  }
-}
-
-// Each place where this Python has room for a type, and the other concepts of the code around it.
-fn places_for_types() -> List<(Text, Text)> {
-  var places: List<(Text, Text)> = [
-    ("x: ?", ""),
-    ("x: ? = y", "assignment"),
-    ("def f(x: ?, *y: ?) -> ?: y", "function-definition variable-parameters"),
-    ("async def f(x) -> ?: y", "function-definition async"),
-  ]
-
-  var parameters = List<Text>()
-  if versions.is_at_least_3_12() {
-    places.push(("type V = ?", ""))
-    parameters.extend(["T: ?", "S, T: (?, ?)"])
-  }
-
-  if versions.is_at_least_3_13() { parameters.extend(["T = ?", "*T = *?", "**T = ?"]) }
-  for parameter in parameters {
-    places.push(("def f[{parameter}](): y", "function-definition"))
-    places.push(("class A[{parameter}]: y", "class"))
-    places.push(("type V[{parameter}] = A", ""))
-  }
-
-  places
-}
-
-test "a type is a type-hint wherever it stands, and no concept or name inside it counts" {
-  catalog = Catalog.built_in(Python.kinds())
-  for (place, around) in places_for_types() {
-    expected = Set.of("type-hint {around}".words().map(word => Text(word)))
-    for program in simplest_expressions() {
-      source = place.replace("?", program.source)
-      expect (source, concepts_in(catalog, source)) == (source, expected)
-      expect (source, Python.file_names(source).mentions.filter(used => used.first != "y"))
-        == (source, [])
-    }
-  }
-}
-
-test "a type parameter with no bound or default is no type-hint" {
-  parameters = if versions.is_at_least_3_12() { "[T, *S, **P]" } else { "" }
-  found = concepts_in(Catalog.built_in(Python.kinds()), "class A{parameters}: a[b]")
-  expect found.keys().sorted() == ["class", "indexing"]
 }

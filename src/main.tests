@@ -2,7 +2,6 @@
 import shlex
 import server/scenarios { CommandResult, run_command }
 import ./fixtures { edit_manifest, with_sample, write_lesson }
-import ./versions
 
 pub fn with_empty_disk(scene: fn()) { scenarios.run(main, autostart: false, scene) }
 
@@ -19,62 +18,6 @@ pub fn expect_all_refuse(message: Str) {
   for command in ["check w", "skip w filters", "plan w one", "concepts w"] {
     expect run_command(command) == refused(message)
   }
-}
-
-test "a format spec doesn't teach string" with scenarios {
-  with_empty_disk(() => {
-    write_lesson("call", `print(f'{x:.2f}')`, [("greet", "print('hello')")])
-    expect run_command("check w") == printed(1, [
-      "greet.py:1: exercise greet needs string, which no lesson teaches",
-      "1 early use and 0 overloaded lessons.",
-    ])
-  })
-}
-
-test "a format spec doesn't need string, but needs the code inside it" with scenarios {
-  with_empty_disk(() => {
-    write_lesson("call", `print(f'{x}')`, [
-      ("pad", `print(f'{x:>{widths[i]}.2f}')`),
-      ("label", `print(f'{x:.2f}')` + "\n" + `print(f'mean {x}')`),
-    ])
-    expect run_command("check w") == printed(1, [
-      "pad.py:1: exercise pad needs format-spec, which no lesson teaches",
-      "pad.py:1: exercise pad needs indexing, which no lesson teaches",
-      "label.py:1: exercise label needs format-spec, which no lesson teaches",
-      "label.py:2: exercise label needs string, which no lesson teaches",
-      "4 early uses and 0 overloaded lessons.",
-    ])
-  })
-}
-
-test "a format spec is reported where its f-string begins" with scenarios {
-  with_empty_disk(() => {
-    solution = `print(f"""Results` + "\n" + `mean: {m:.2f}""")`
-    write_lesson("call", `print(f"a{b}")`, [("report", solution)])
-    expect run_command("check w") == printed(1, [
-      "report.py:1: exercise report needs format-spec, which no lesson teaches",
-      "1 early use and 0 overloaded lessons.",
-    ])
-  })
-}
-
-test "a type in a type statement or a bound doesn't teach indexing, or need it" with scenarios {
-  with_empty_disk(() => {
-    for (example, solution, needed) in [
-      ("type V = list[float]", "items[i]", "indexing"),
-      ("def f[T: list[int]](x): pass", "items[i]", "indexing"),
-      ("", "type V = list[float]", "type-hint"),
-    ] {
-      write_lesson("", example, [("one", solution)])
-      answer = run_command("check w")
-      right = printed(1, [
-        "one.py:1: exercise one needs {needed}, which no lesson teaches",
-        "1 early use and 0 overloaded lessons.",
-      ])
-
-      expect if versions.is_at_least_3_12() { answer == right } else { answer.exit_code == 2 }
-    }
-  })
 }
 
 test "an elif is told from an else with an if in it, even after a page break" with scenarios {

@@ -1,4 +1,4 @@
-// What the tests' Python can parse. test/newer_pythons.sh runs them with other versions.
+// What the tests' Python can parse. test/newer_pythons.sh runs some of them with other versions.
 import ./syntax { Python }
 
 // Python 3.12 added type statements and type parameters.

@@ -9,9 +9,7 @@ for version in 3.12 3.13; do
   # pyenv only starts a version that's asked for.
   python=$(PYENV_VERSION=$version "python$version" -c 'import sys; print(sys.executable)') || continue
   is_any_installed=true
-  for words in 'format spec' 'a type'; do
-    PYTHON=$python stet test src --only "$words"
-  done
+  PYTHON=$python stet test src/recognition/format_specs.tests src/recognition/type_hints.tests
 done
 
 $is_any_installed || echo "neither Python 3.12 nor 3.13 is installed" > "$SKIP_FILE"
