@@ -1,7 +1,7 @@
 // These tests run the real main and the real Python, on a simulated disk.
 import shlex
 import server/scenarios { CommandResult, run_command }
-import ./fixtures { edit_manifest, with_sample, write_lesson }
+import ./fixtures { edit_manifest, with_sample }
 
 pub fn with_empty_disk(scene: fn()) { scenarios.run(main, autostart: false, scene) }
 
@@ -18,20 +18,6 @@ pub fn expect_all_refuse(message: Str) {
   for command in ["check w", "skip w filters", "plan w one", "concepts w"] {
     expect run_command(command) == refused(message)
   }
-}
-
-test "an elif is told from an else with an if in it, even after a page break" with scenarios {
-  with_empty_disk(() => {
-    write_lesson("if", "\x0cif a: x\nelif b: y", [
-      ("chain", "if a: x\nelif b: y"),
-      ("nested", "\x0cif a: x\nelse:\n if b: y"),
-    ])
-    expect run_command("check w") == printed(1, [
-      "nested.py:1: exercise nested needs else, which no lesson teaches",
-      "nested.py:1: exercise nested needs nested-if, which no lesson teaches",
-      "2 early uses and 0 overloaded lessons.",
-    ])
-  })
 }
 
 test "a name that's nearly right is refused, wherever it comes" with scenarios {

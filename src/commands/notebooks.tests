@@ -2,7 +2,6 @@
 import server/scenarios { CommandResult, run_command, write_file }
 import ../fixtures { edit_manifest, notebook, with_sample, write_lesson }
 import ../main { printed, refused, with_empty_disk }
-import ../syntax { Python }
 
 pub fn refused_as_notebook(file: Str) -> CommandResult {
   refused("{file}: a notebook can't be read, so put its code in a Python file")

@@ -2,7 +2,6 @@
 import server/scenarios { run_command, write_file }
 import ../fixtures { edit_manifest, with_sample }
 import ../main { printed, refused, with_empty_disk }
-import ../syntax { Python }
 
 test "a workshop needs only lessons, and a lesson only a name" with scenarios {
   with_empty_disk(() => {
