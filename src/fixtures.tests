@@ -10,7 +10,7 @@ data Manifest is Json {
   lessons: List<Lesson>,
 }
 
-pub data Concept is Json { name: Text, patterns: List<Text> }
+pub data Concept is Json { name: Text, about: Text = "", patterns: List<Text> }
 
 // `files` has the path and the text of any that are written along with it.
 pub data Lesson {
@@ -118,4 +118,20 @@ pub fn edit_manifest(from: Str, to: Str) {
 pub fn add_concept(name: Str, pattern: Str) {
   concepts = json.encode([own_concept(name, pattern)])
   edit_manifest(`"lessons"`, "\"concepts\": {concepts}, \"lessons\"")
+}
+
+// The last lesson shows again what two earlier ones introduce, and nothing teaches wait's while
+// loop.
+pub fn with_repeating_lessons(scene: fn()) {
+  with_empty_disk(() => {
+    write_workshop([], "number assignment call", [
+      lesson("lists", "odds = [1, 3]\n", [("start", "print(1)\n"), ("tail", "print(odds[1:])\n")]),
+      lesson("tests", "print(a < b)\n"),
+      lesson("loops", "for n in odds:\n    print(n)\n"),
+      lesson("slices", "odds = [1, 3]\nfor n in odds:\n    print(odds[n:])\n", [
+        ("wait", "print(odds[1:])\nwhile busy:\n    wait(1)\n"),
+      ]),
+    ])
+    scene()
+  })
 }

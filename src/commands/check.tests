@@ -1,7 +1,7 @@
 // What `check` prints.
 import server/scenarios { run_command, write_file }
-import ../fixtures { edit_manifest, with_sample }
-import ../main { printed }
+import ../fixtures { edit_manifest, lesson, own_concept, with_sample, write_workshop }
+import ../main { printed, with_empty_disk }
 
 test "check reports each early use, and when its concept is taught" with scenarios {
   with_sample(() => {
@@ -45,5 +45,27 @@ test "the limit is 6 unless it's set" with scenarios {
     expect run_command("check w").exit_code == 0
     write_file("w/lists.py", "a = [1][0][1:] + b.c + ''")
     expect run_command("check w").stdout.contains("lesson lists introduces 7 concepts")
+  })
+}
+
+test "each early use is reported at its own line, and a file's docstring has none" with scenarios {
+  with_empty_disk(() => {
+    grid = "\"\"\"Print rows[1:].\"\"\"\nrows = sorted(\n    [[1, 2], [3]])\n"
+      + "for row in rows:\n    for x in row:\n        print(x)\n"
+    lessons = [
+      lesson("loops", "for a in [1, 2]:\n    print(a)\nfor b in [3]:\n    print(b)\n", [
+        ("grid", grid),
+      ]),
+      lesson("order", "print(sorted(a))\n"),
+    ]
+
+    sorting = own_concept("sorting", "Call(func=Name(id='sorted'))")
+    write_workshop([], "number assignment call", lessons, [sorting])
+    expect run_command("check w") == printed(1, [
+      "grid.py:2: exercise grid needs sorting, which isn't taught until lesson order",
+      "grid.py:3: exercise grid needs nested-list, which no lesson teaches",
+      "grid.py:4: exercise grid needs nested-loop, which no lesson teaches",
+      "3 early uses and 0 overloaded lessons.",
+    ])
   })
 }

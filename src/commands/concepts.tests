@@ -1,7 +1,7 @@
 // A workshop's own concepts, and what `concepts` prints.
 import server/scenarios { CommandResult, run_command, write_file }
-import ../fixtures { add_concept, with_sample }
-import ../main { printed, refused }
+import ../fixtures { Concept, add_concept, lesson, own_concept, with_sample, write_workshop }
+import ../main { printed, refused, with_empty_disk }
 
 test "a workshop's own concepts are checked too" with scenarios {
   with_sample(() => {
@@ -40,6 +40,20 @@ test "a pattern that could never match is refused, so that no exercise passes on
   })
 }
 
+test "a refused pattern is named by its concept" with scenarios {
+  with_empty_disk(() => {
+    write_workshop(
+      [],
+      "",
+      [lesson("intro", "print(1)\n")],
+      [own_concept("printing", "Call(func='print')")],
+    )
+    expect run_command("check w") == refused(
+      "workshop.json: concept printing: the field func never holds 'print', in Call(func='print')"
+    )
+  })
+}
+
 test "a pattern for None in a case, or for a name such as µ, finds it" with scenarios {
   with_sample(() => {
     for (pattern, code) in [
@@ -70,5 +84,45 @@ test "concepts lists the catalog, and where a workshop first teaches each" with 
     expect has_row(listed, "list lesson lists [1, 2]")
     expect has_row(listed, "nested-loop not taught a loop inside a loop")
     expect has_row(listed, "p lesson loops")
+  })
+}
+
+test "concepts lines up the catalog, then a workshop's own, then its library names" with scenarios {
+  with_empty_disk(() => {
+    lessons = [
+      lesson("arrays", "import numpy as np\nnp.zeros(3)\n", [("change", "np.diff(x)\n")]),
+      lesson("slices", "sorted(np.zeros(3)[1:])\n"),
+    ]
+
+    sorting = Concept {
+      name: "sorting",
+      about: "sorted(items)",
+      patterns: ["Call(func=Name(id='sorted'))"],
+    }
+
+    write_workshop(["numpy as np"], "number numpy.pi", lessons, [sorting])
+    taught = Map.of_pairs([
+      ("number", "prior knowledge"),
+      ("call", "lesson arrays"),
+      ("attribute", "lesson arrays"),
+      ("method-call", "lesson arrays"),
+      ("import", "lesson arrays"),
+      ("slicing", "lesson slices"),
+    ])
+
+    built_in = run_command("concepts").stdout.lines().map(row => {
+      (name, about) = (row[..24], row[24..])
+      "{name}{(taught.get(name.trim()) else "not taught").pad_end(17)}{about}"
+    })
+
+    expect run_command("concepts w") == printed(
+      0,
+      built_in.map(row => row[..]) + [
+        "sorting                 lesson slices    sorted(items)",
+        "numpy.diff              not taught",
+        "numpy.pi                prior knowledge",
+        "numpy.zeros             lesson arrays",
+      ],
+    )
   })
 }

@@ -174,3 +174,20 @@ test "an earlier lesson's solution teaches in the lesson that lists it by name" 
     ])
   })
 }
+
+test "an exercise's test that's kept in a folder is an example, and teaches" with scenarios {
+  with_empty_disk(() => {
+    write_workshop([], "number call", [
+      lesson_entry("lists", ["lists/"], [("tail", "./lists/tail.py")]),
+    ])
+    write_files([
+      ("lists/make.py", "print([1, 3])\n"),
+      ("lists/test_tail.py", "assert tail\n"),
+      ("lists/tail.py", "assert odds\nprint(odds[1:])\n"),
+    ])
+    expect run_command("check w") == printed(1, [
+      "./lists/tail.py:2: exercise tail needs slicing, which no lesson teaches",
+      "1 early use and 0 overloaded lessons.",
+    ])
+  })
+}

@@ -97,6 +97,15 @@ test "every other refusal comes before a fragment's" with scenarios {
   })
 }
 
+test "a misspelled exercise is refused before the fragment that it was meant for" with scenarios {
+  with_empty_disk(() => {
+    write_workshop(["numpy"], "", [
+      lesson("arrays", "import numpy as np\n", [("change", "np.diff(x)\n")]),
+    ])
+    expect run_command("plan w chnage") == refused("the workshop has no exercise called chnage")
+  })
+}
+
 test "a fragment isn't refused for a name in an annotation, or one that no file imports"
     with scenarios {
   with_empty_disk(() => {

@@ -1,6 +1,6 @@
 // What `plan` prints.
 import server/scenarios { run_command, write_file }
-import ../fixtures { with_sample }
+import ../fixtures { with_repeating_lessons, with_sample }
 import ../main { printed, refused }
 
 test "plan keeps the necessary lessons, and moves an exercise that came too soon" with scenarios {
@@ -53,6 +53,27 @@ test "plan proposes nothing if an exercise is unknown, or can't be prepared for"
     write_file("w/last.py", "while a:\n  b = a\n")
     expect run_command("plan w tail last") == printed(1, [
       "last.py:1: exercise last needs while-loop, which no lesson teaches",
+      "No course can be made from these lessons.",
+    ])
+  })
+}
+
+test "plan keeps a lesson that only stops a later one from being overloaded" with scenarios {
+  with_repeating_lessons(() => {
+    expect run_command("plan w tail start tail --max-new 2") == printed(0, [
+      "1. exercise start",
+      "2. lesson lists: list",
+      "3. lesson slices: for-loop, slicing",
+      "4. exercise tail",
+      "This takes 2 of 4 lessons.",
+    ])
+  })
+}
+
+test "a plan that can't be made names only what no lesson teaches" with scenarios {
+  with_repeating_lessons(() => {
+    expect run_command("plan w tail wait") == printed(1, [
+      "wait.py:2: exercise wait needs while-loop, which no lesson teaches",
       "No course can be made from these lessons.",
     ])
   })

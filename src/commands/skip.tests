@@ -1,6 +1,6 @@
 // What `skip` prints.
 import server/scenarios { run_command }
-import ../fixtures { with_sample }
+import ../fixtures { with_repeating_lessons, with_sample }
 import ../main { printed, refused }
 
 test "skip shows where concepts go, and what breaks that didn't before" with scenarios {
@@ -25,5 +25,15 @@ test "skip needs lessons that exist" with scenarios {
   with_sample(() => {
     expect run_command("skip w lists tail") == refused("the workshop has no lesson called tail")
     expect run_command("skip w").exit_code == 2
+  })
+}
+
+test "a concept that's lost or moved isn't itself a problem" with scenarios {
+  with_repeating_lessons(() => {
+    expect run_command("skip w loops tests") == printed(0, [
+      "comparison is no longer taught",
+      "for-loop is now introduced by lesson slices",
+      "Skipping causes 0 early uses and 0 overloaded lessons.",
+    ])
   })
 }
