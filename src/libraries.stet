@@ -1,8 +1,7 @@
 // The libraries that a workshop lists, and which of their names a file uses.
-import unicode
 import ./catalog { Sighting }
+import ./identifiers { dotted_name, plain_name }
 import ./names { Name }
-import ./patterns
 import ./syntax { Binding, FileNames, Mention }
 
 pub type Libraries {
@@ -55,27 +54,6 @@ fn parse_entry(entry: Str) -> (Text, Text?)? {
     [module, "as", short_name] => (try dotted_name(module), try plain_name(short_name))
     else => none
   }
-}
-
-fn dotted_name(text: Str) -> Text? {
-  var parts = List<Text>()
-  for part in text.split('.') { parts.push(try plain_name(part)) }
-  parts.join(".")
-}
-
-const name_starts = unicode.property_ranges("XID_Start") else panic("Unicode has it")
-const name_continuations = unicode.property_ranges("XID_Continue") else panic("Unicode has it")
-
-// Respells a name as Python does, or gives none if no code could have it.
-fn plain_name(text: Str) -> Text? {
-  first = try text.char_list().first()
-  if first != '_' and not is_among(first, name_starts) { return none }
-  if not text.chars.all(char => is_among(char, name_continuations)) { return none }
-  if patterns.is_identifier(text) { unicode.nfkc(text) } else { none }
-}
-
-fn is_among(char: Char, ranges: [Int]) -> Bool {
-  ranges.chunks(2).any(range => range[0] <= Int(char) <= range[1])
 }
 
 fn first_part(name: Str) -> Str { name.cut('.').0 }

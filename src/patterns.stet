@@ -5,7 +5,7 @@
 part possible
 
 import scan
-import unicode
+import ./identifiers
 import ./syntax { Field, Kind, Node, Tree }
 
 // With no labels, which is written `_`, a node may have any.
@@ -55,9 +55,7 @@ fn parse_label(edit input: scan.Scanner, kinds: [Kind]) -> Text {
   if input.eat_token("'") {
     name = input.eat_until('\'')
     input.expect_token("'")
-
-    // Python respells names in this way, so its tree has the Greek letter for a micro sign.
-    return "'{unicode.nfkc(name)}'"
+    return "'{identifiers.respelled(name)}'"
   }
 
   start = input.offset()

@@ -54,19 +54,6 @@ fn labels_within(fields: [Field], reach: Reach, kinds: [Kind]) -> Set<Text> {
 // Gives the label that stands for this one in a Field.
 fn generalize(label: Str) -> Text {
   name = label.strip_prefix("'")?.strip_suffix("'") else return label
-  if not name.split('.').all(part => is_identifier(part)) { return label }
+  if not name.split('.').all(part => identifiers.may_be_name(part)) { return label }
   if name.has('.') { "'dotted.name'" } else { "'name'" }
-}
-
-const keywords = """
-  False None True and as assert async await break class continue def del elif else except finally
-  for from global if import in is lambda nonlocal not or pass raise return try while with yield
-  """
-
-// It gives any character outside ASCII the benefit of the doubt.
-pub fn is_identifier(name: Str) -> Bool {
-  first = name.get(0) else return false
-  not first.is_digit()
-    and name.bytes.all(byte => word_letters.has(byte) or byte >= 0x80)
-    and not keywords.words().has(name)
 }
