@@ -18,8 +18,8 @@ pub data UnclearImport { line: Size, reason: Text }
 // An example or a solution.
 pub data SourceFile { path: Name, names: FileNames }
 
-// A mention whose first name may stand for `origin`, as it does in the file `importer`.
-pub data UnclearUse { path: Name, mention: Mention, origin: Text, importer: Name }
+// A fragment's mention whose first name may stand for `origin`, as it does in the file `importer`.
+pub data DisputedFragment { path: Name, mention: Mention, origin: Text, importer: Name }
 
 // Each entry is a module, perhaps with a short name, as in "matplotlib.pyplot as plt".
 pub fn Libraries.new(entries: [Name]) -> Libraries {
@@ -309,7 +309,7 @@ spec fn Libraries.disputes(self, file: SourceFile, name: Text) -> Bool {
 
 // Finds the first use of a name that its file gives no meaning, and that another file imports from
 // a library with a meaning that the list doesn't give it.
-pub fn Libraries.first_unclear_use(self, files: [SourceFile]) -> UnclearUse? {
+pub fn Libraries.first_disputed_fragment(self, files: [SourceFile]) -> DisputedFragment? {
   claim (result is none) == every file in files {
     every mention in file.names.mentions {
       not (leaves_unbound(file, mention.first)
@@ -339,7 +339,7 @@ pub fn Libraries.first_unclear_use(self, files: [SourceFile]) -> UnclearUse? {
     bound = bound_names(file.names)
     for mention in file.names.mentions {
       if disputed.get(mention.first) is some((origin, importer)) and not bound.has(mention.first) {
-        return UnclearUse { path: file.path, mention, origin, importer }
+        return DisputedFragment { path: file.path, mention, origin, importer }
       }
     }
   }

@@ -49,6 +49,9 @@ fn report_on<E>(
   command: fn(Workshop) -> Report fails E,
 ) -> Report {
   loaded = workshop.load(folder.path(), limit)
+
+  // The report is made first, since a command refuses an unknown lesson or exercise as it does so,
+  // and a fragment's refusal has to come after every other.
   report = command(loaded)
   loaded.check_fragments()
   report

@@ -5,7 +5,7 @@ import io
 import json { Json }
 import ./catalog { Catalog, Definition }
 import ./course { Course, Exercise, Lesson, Occurrence }
-import ./libraries { Libraries, SourceFile, UnclearUse, imported_in, library_of }
+import ./libraries { Libraries, SourceFile, DisputedFragment, imported_in, library_of }
 import ./links
 import ./names { Name }
 import ./pace { Limit }
@@ -31,7 +31,7 @@ pub type Workshop {
   pub readonly catalog: Catalog,
   pub readonly course: Course,
   pub readonly limit: Limit,
-  unclear_use: UnclearUse?,
+  disputed_fragment: DisputedFragment?,
 }
   // A name on the command line or in a report can only mean one lesson, or one exercise.
   claim @course.has_distinct_lessons()
@@ -97,16 +97,16 @@ fn read_workshop(folder: Path, manifest: Manifest, snapshot: Snapshot, limit: Li
     exercise.name == exercise_names(manifest.lessons)[i]
   }
 
-  unclear_use = libraries.first_unclear_use(reader.files)
-  Workshop { catalog, course, limit: limit else manifest.max_new_concepts, unclear_use }
+  disputed_fragment = libraries.first_disputed_fragment(reader.files)
+  Workshop { catalog, course, limit: limit else manifest.max_new_concepts, disputed_fragment }
 }
 
 // Refuses a fragment whose names can't be told. `load` leaves this to its caller, since every other
 // refusal comes first, even that of a name on the command line.
 pub fn Workshop.check_fragments(self) {
-  claim succeeds == (@unclear_use is none)
+  claim succeeds == (@disputed_fragment is none)
 
-  UnclearUse { path, mention, origin, importer } = @unclear_use else return
+  DisputedFragment { path, mention, origin, importer } = @disputed_fragment else return
   fail InvalidWorkshop {
     message: "{path}:{mention.line}: {mention.first} may stand for {origin}, as it does in {importer}, so import it here",
   }
