@@ -3,7 +3,7 @@
 part of libraries
 
 // Lists the libraries that a file imports, whole or in part.
-pub fn imported_in(file: FileNames) -> List<Text> {
+fn imported_in(file: FileNames) -> List<Text> {
   file.bindings.filter_map(binding => binding.origin.map(origin => Text(first_part(origin))))
 }
 
@@ -16,7 +16,7 @@ spec fn Libraries.imports_or_uses(self, file: FileNames, name: Text) -> Bool {
 }
 
 // Lists the short names that a file imports their modules under, or uses for them.
-pub fn Libraries.short_names_in(self, file: FileNames) -> List<Text> {
+fn Libraries.short_names_in(self, file: FileNames) -> List<Text> {
   claim every name: Text {
     result.has(name) == (@short_names.has(name) and @imports_or_uses(file, name))
   }
@@ -30,15 +30,23 @@ pub fn Libraries.short_names_in(self, file: FileNames) -> List<Text> {
 }
 
 // Fails for the first library that no file imports, or else the first short name that none has.
-pub fn Libraries.check_spelling(self, imported: Set<Text>, short_names_found: Set<Text>) {
-  claim succeeds == (imported.has_all(@listed) and short_names_found.has_all(@short_names))
+pub fn Libraries.check_spelling(self, files: [SourceFile]) {
+  claim succeeds
+    == ((every library in @listed {
+      any file in files { imported_in(file.names).has(library) }
+    })
+      and every name in @short_names {
+        any file in files { @imports_or_uses(file.names, name) }
+      })
 
+  imported = Set.of(files.flat_map(file => imported_in(file.names)))
   for library in @listed {
     if not imported.has(library) {
       fail InvalidEntry { reason: "no file imports {library}, so it may be misspelled" }
     }
   }
 
+  short_names_found = Set.of(files.flat_map(file => @short_names_in(file.names)))
   for name, module in @usual_meanings {
     if @short_names.has(name) and not short_names_found.has(name) {
       fail InvalidEntry {

@@ -5,7 +5,7 @@ import io
 import json { Json }
 import ./catalog { Catalog, Definition }
 import ./course { Course, Exercise, Lesson, Occurrence }
-import ./libraries { Libraries, SourceFile, DisputedFragment, imported_in, library_of }
+import ./libraries { Libraries, SourceFile, DisputedFragment, library_of }
 import ./links
 import ./names { Name }
 import ./pace { Limit }
@@ -89,9 +89,7 @@ fn read_workshop(folder: Path, manifest: Manifest, snapshot: Snapshot, limit: Li
     course.lessons.push(reader.read_lesson(entry))
   }
 
-  libraries.check_spelling(reader.imported, reader.short_names) catch e {
-    fail invalid_manifest("libraries: {e.reason}")
-  }
+  libraries.check_spelling(reader.files) catch e { fail invalid_manifest("libraries: {e.reason}") }
 
   prove every i, exercise in course.exercises() {
     exercise.name == exercise_names(manifest.lessons)[i]
@@ -167,9 +165,7 @@ type Reader {
   catalog: Catalog,
   libraries: Libraries,
   solutions: Set<FileId>,
-  imported: Set<Text> = Set(),     // Each library that the files read so far import.
-  short_names: Set<Text> = Set(),  // Each short name that they import or use for its module.
-  files: List<SourceFile> = [],    // Their names, if any library is listed.
+  files: List<SourceFile> = [],  // Those read so far, if any library is listed.
 }
 
 fn Reader.read_lesson(edit self, entry: LessonEntry) -> Lesson {
@@ -241,8 +237,6 @@ fn Reader.read_concepts(edit self, file: Name, stat: io.Stat?) -> List<Occurrenc
       fail InvalidWorkshop { message: "{file}:{e.line}: {e.reason}" }
     }
 
-    @imported.extend(imported_in(file_names))
-    @short_names.extend(@libraries.short_names_in(file_names))
     @files.push(SourceFile { path: file, names: file_names })
     sightings.append(used)
     sightings.sort_by(sighting => sighting.line)  // On each line, library names stay last.
