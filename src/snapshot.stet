@@ -10,11 +10,18 @@ type Snapshot { listed: Map<Text, Listed> }
 
 type Listed =
   | file(SeenFile)
-  | folder(List<SeenFile>)  // Those that are named like examples, sorted by character code.
+  | folder(List<SeenFile>)  // Its possible examples.
   | unreadable_folder(InvalidWorkshop)
 
 // It has no stat if it couldn't be looked up.
 type SeenFile { path: Text, stat: io.Stat? }
+
+fn SeenFile.new(folder: Path, file: Str) -> SeenFile {
+  stat = access(folder, file, path => io.stat(path)) catch InvalidWorkshop(_) { none }
+  SeenFile { path: file, stat }
+}
+
+fn SeenFile.is_folder(self) -> Bool { @stat?.kind == :folder }
 
 // Nothing is refused here, but later, when its turn comes to be read.
 fn Snapshot.new(folder: Path, manifest: Manifest) -> Snapshot {
@@ -23,37 +30,24 @@ fn Snapshot.new(folder: Path, manifest: Manifest) -> Snapshot {
 }
 
 fn look_at(folder: Path, listed: Str) -> Listed {
-  stat = look_up(folder, listed)
-  if stat?.kind != :folder { return :file(SeenFile { path: listed, stat }) }
-
-  file_names = access(folder, listed, path => io.list_names(path)) catch InvalidWorkshop(e) {
+  seen = SeenFile(folder, listed)
+  if not seen.is_folder() { return :file(seen) }
+  files = possible_examples(folder, listed) catch InvalidWorkshop(e) {
     return :unreadable_folder(e)
   }
 
-  prefix = without_final_slashes(listed)
-  :folder(file_names.filter(name => has_example_name(name)).sorted().filter_map(name => {
-    path = "{prefix}/{name}"
-    inner = look_up(folder, path)
-    if inner?.kind == :folder { none } else { SeenFile { path, stat: inner } }
-  }))
+  :folder(files)
 }
 
-fn look_up(folder: Path, file: Str) -> io.Stat? {
-  access(folder, file, path => io.stat(path)) catch InvalidWorkshop(_) { none }
+// For a path that has to be one file, as a solution's does.
+fn Snapshot.file(self, path: Str) -> SeenFile {
+  if @listed[path] is :file(seen) { seen } else { SeenFile { path, stat: none } }
 }
 
-fn has_example_name(name: Str) -> Bool {
-  name.lower_ascii().ends_with(".py") and not name.starts_with(".")
-}
-
-fn without_final_slashes(path: Str) -> Str {
-  var rest = path
-  while rest.strip_suffix("/") is some(shorter) { rest = shorter }
-  rest
-}
-
-fn Snapshot.stat(self, path: Str) -> io.Stat? {
-  if @listed[path] is :file(seen) { seen.stat } else { none }
+// A save in place may leave no trace for the later snapshot, if the file keeps its time. So each
+// file is also compared with what was read from it.
+fn SeenFile.check_same(self, contents: [u8]) {
+  if @stat?.size != contents.size { fail change_refusal(@path) }
 }
 
 fn Snapshot.check_same(self, later: Snapshot) {

@@ -1,5 +1,5 @@
 // Reads a workshop's folder: workshop.json, and the Python files and folders that it names.
-part snapshot
+part snapshot, folders
 
 import io
 import json { Json }
@@ -77,8 +77,7 @@ fn read_workshop(folder: Path, manifest: Manifest, snapshot: Snapshot, limit: Li
   }
 
   manifest.check_names(libraries)
-  solutions =
-    Set.of(manifest.solutions().filter_map(file => snapshot.stat(file).map(stat => FileId(stat))))
+  solutions = Set.of(manifest.solutions().filter_map(file => snapshot.file(file).id()))
   var reader = Reader { folder, snapshot, catalog, libraries, solutions }
   for at, entry in manifest.lessons {
     invariant course.lessons.size == at
@@ -150,11 +149,6 @@ fn Manifest.check_names(self, libraries: Libraries) {
   }
 }
 
-// Within one snapshot, a file is known by this, whatever path or link leads to it.
-type FileId { device: Int, inode: Int }
-
-fn FileId.new(stat: io.Stat) -> FileId { FileId { device: stat.device, inode: stat.inode } }
-
 fn Manifest.solutions(self) -> List<Name> {
   @lessons.flat_map(lesson => lesson.exercises.map(exercise => exercise.solution))
 }
@@ -178,51 +172,21 @@ fn Reader.read_lesson(edit self, entry: LessonEntry) -> Lesson {
   Lesson {
     name: entry.name,
     shown: entry.examples.flat_map(listed => {
-      @examples_for(listed).flat_map(((file, stat)) => @read_concepts(file, stat))
+      @snapshot.examples_for(listed, @solutions).flat_map(example => @read_concepts(example))
     }),
     exercises: entry.exercises.map(exercise => Exercise {
       name: exercise.name,
-      needs: @read_concepts(exercise.solution, @snapshot.stat(exercise.solution)),
+      needs: @read_concepts(@snapshot.file(exercise.solution)),
     }),
   }
 }
 
-// Lists the files that an entry of `examples` stands for. A folder leaves out the solutions that
-// are kept in it, or each would teach all that its own exercise needs.
-fn Reader.examples_for(self, listed: Name) -> List<(Name, io.Stat?)> {
-  files = match @snapshot.listed[listed] {
-    :file(seen) => return [(listed, seen.stat)]
-    :folder(files) => files
-    :unreadable_folder(refusal) => fail refusal
-  }
-
-  var examples = List<(Name, io.Stat?)>()
-  for seen in files {
-    if seen.stat is some(stat) and @solutions.has(FileId(stat)) { continue }
-    file = Name.of(seen.path) else fail InvalidWorkshop {
-      message: "{seen.path}: an example's name has to be UTF-8, with no control characters",
-    }
-
-    examples.push((file, seen.stat))
-  }
-
-  if examples.is_empty() {
-    fail InvalidWorkshop {
-      message: "{listed}: the folder has no examples, which are .py files other than solutions",
-    }
-  }
-
-  examples
-}
-
-// `stat` is what the snapshot has for it.
-fn Reader.read_concepts(edit self, file: Name, stat: io.Stat?) -> List<Occurrence> {
+fn Reader.read_concepts(edit self, seen: SeenFile) -> List<Occurrence> {
+  file = seen.name()
   if file.split('/').has("..") { fail invalid_manifest("{file}: a path can't contain ..") }
   if has_notebook_name(file) { fail notebook_refusal(file) }
   source = read_file(@folder, file)
-
-  // A save in place may leave no trace for the later snapshot, if the file keeps its time.
-  if stat?.size != source.size { fail change_refusal(file) }
+  seen.check_same(source)
   if Python.is_notebook(source) { fail notebook_refusal(file) }
 
   tree = Python.parse(source) catch syntax.InvalidPython(e) {
