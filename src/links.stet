@@ -47,7 +47,8 @@ fn walk(folder: Path, path: Str, links_left: Size) -> Route {
   :inside
 }
 
-fn names_in(path: Str) -> List<Text> {
+// Lists a path's parts, without the empty ones and the dots, which lead nowhere else.
+pub fn names_in(path: Str) -> List<Text> {
   path.split('/').filter(name => name != "" and name != ".").map(name => Text(name))
 }
 

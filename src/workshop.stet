@@ -1,15 +1,15 @@
 // Reads a workshop's folder: workshop.json, and the Python files and folders that it names.
-part snapshot, folders
+part snapshot, folders, sources
 
 import io
 import json { Json }
-import ./catalog { Catalog, Definition }
+import ./catalog { Catalog, Definition, Sighting }
 import ./course { Course, Exercise, Lesson, Occurrence }
 import ./libraries { Libraries, SourceFile, DisputedFragment, library_of }
 import ./links
 import ./names { Name }
 import ./pace { Limit }
-import ./syntax { Python }
+import ./syntax { Python, Tree }
 
 data Manifest is Json {
   libraries: List<Name> = [],
@@ -182,59 +182,23 @@ fn Reader.read_lesson(edit self, entry: LessonEntry) -> Lesson {
 }
 
 fn Reader.read_concepts(edit self, seen: SeenFile) -> List<Occurrence> {
-  file = seen.name()
-  if file.split('/').has("..") { fail invalid_manifest("{file}: a path can't contain ..") }
-  if has_notebook_name(file) { fail notebook_refusal(file) }
-  source = read_file(@folder, file)
-  seen.check_same(source)
-  if Python.is_notebook(source) { fail notebook_refusal(file) }
-
-  tree = Python.parse(source) catch syntax.InvalidPython(e) {
-    place = if e.line is some(line) { "{file}:{line}" } else { "{file}" }
-    fail InvalidWorkshop { message: "{place}: {e.message}" }
-  }
-
-  var sightings = @catalog.recognize(tree)
+  source = Source(@folder, seen)
+  var sightings = @catalog.recognize(source.parse())
   if not @libraries.listed.is_empty() {
-    file_names = Python.file_names(source)
-    used = @libraries.recognize(file_names) catch e {
-      fail InvalidWorkshop { message: "{file}:{e.line}: {e.reason}" }
-    }
-
-    @files.push(SourceFile { path: file, names: file_names })
-    sightings.append(used)
+    sightings.append(@read_library_names(source))
     sightings.sort_by(sighting => sighting.line)  // On each line, library names stay last.
   }
 
-  sightings.map(found => Occurrence { concept: found.concept, file, line: found.line })
+  sightings.map(found => Occurrence { concept: found.concept, file: source.path, line: found.line })
 }
 
-fn notebook_refusal(file: Str) -> InvalidWorkshop {
-  InvalidWorkshop { message: "{file}: a notebook can't be read, so put its code in a Python file" }
-}
-
-// A path may go on after the file's name, since a.ipynb/ and a.ipynb/. both open a.ipynb.
-fn has_notebook_name(file: Str) -> Bool {
-  name = file.split('/').filter(part => part != "" and part != ".").last() else return false
-  name.lower_ascii().ends_with(".ipynb")
-}
-
-fn read_file(folder: Path, file: Str) -> List<u8> { access(folder, file, path => io.read(path)) }
-
-// Calls `use` on a file or a folder, unless its path or a link leads outside the workshop's folder.
-fn access<T: Owned>(folder: Path, file: Str, use: fn(Path) -> T fails io.Error) -> T {
-  path = folder.resolve_inside(file) catch _ {
-    fail invalid_manifest("{file} isn't inside the workshop's folder")
+// It also keeps the file's names, for the checks that need every file's.
+fn Reader.read_library_names(edit self, source: Source) -> List<Sighting> {
+  file = SourceFile { path: source.path, names: Python.file_names(source.contents) }
+  used = @libraries.recognize(file.names) catch e {
+    fail InvalidWorkshop { message: "{file.path}:{e.line}: {e.reason}" }
   }
 
-  route = links.route(folder, file)
-  if route == :outside { fail link_refusal(file) }
-  use(path) catch e {
-    if route == :unsure and e.reason == :denied { fail link_refusal(file) }
-    fail InvalidWorkshop { message: "{e.unquoted()}" }
-  }
-}
-
-fn link_refusal(file: Str) -> InvalidWorkshop {
-  InvalidWorkshop { message: "{file} leads outside the workshop's folder, through a link" }
+  @files.push(file)
+  used
 }
