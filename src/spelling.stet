@@ -29,15 +29,26 @@ fn Libraries.short_names_in(self, file: FileNames) -> List<Text> {
   (imported + used).filter(name => @short_names.has(name))
 }
 
+// Some file imports each one, whole or in part.
+spec fn Libraries.are_all_imported(self, files: [SourceFile]) -> Bool {
+  every library in @listed {
+    any file in files {
+      any binding in file.names.bindings {
+        binding.origin is some(origin) and origin.cut('.').0 == library
+      }
+    }
+  }
+}
+
+spec fn Libraries.are_short_names_found(self, files: [SourceFile]) -> Bool {
+  every name in @short_names {
+    any file in files { @imports_or_uses(file.names, name) }
+  }
+}
+
 // Fails for the first library that no file imports, or else the first short name that none has.
 pub fn Libraries.check_spelling(self, files: [SourceFile]) {
-  claim succeeds
-    == ((every library in @listed {
-      any file in files { imported_in(file.names).has(library) }
-    })
-      and every name in @short_names {
-        any file in files { @imports_or_uses(file.names, name) }
-      })
+  claim succeeds == (@are_all_imported(files) and @are_short_names_found(files))
 
   imported = Set.of(files.flat_map(file => imported_in(file.names)))
   for library in @listed {
