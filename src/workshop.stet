@@ -1,5 +1,5 @@
 // Reads a workshop's folder: workshop.json, and the Python files and folders that it names.
-part snapshot, folders, sources
+part snapshot, folders, contents
 
 import io
 import json { Json }
@@ -182,19 +182,23 @@ fn Reader.read_lesson(edit self, entry: LessonEntry) -> Lesson {
 }
 
 fn Reader.read_concepts(edit self, seen: SeenFile) -> List<Occurrence> {
-  source = Source(@folder, seen)
-  var sightings = @catalog.recognize(source.parse())
+  contents = FileContents(@folder, seen)
+  var sightings = @catalog.recognize(contents.parse())
   if not @libraries.listed.is_empty() {
-    sightings.append(@read_library_names(source))
+    sightings.append(@read_library_names(contents))
     sightings.sort_by(sighting => sighting.line)  // On each line, library names stay last.
   }
 
-  sightings.map(found => Occurrence { concept: found.concept, file: source.path, line: found.line })
+  sightings.map(found => Occurrence {
+    concept: found.concept,
+    file: contents.path,
+    line: found.line,
+  })
 }
 
 // It also keeps the file's names, for the checks that need every file's.
-fn Reader.read_library_names(edit self, source: Source) -> List<Sighting> {
-  file = SourceFile { path: source.path, names: Python.file_names(source.contents) }
+fn Reader.read_library_names(edit self, contents: FileContents) -> List<Sighting> {
+  file = SourceFile { path: contents.path, names: Python.file_names(contents.bytes) }
   used = @libraries.recognize(file.names) catch e {
     fail InvalidWorkshop { message: "{file.path}:{e.line}: {e.reason}" }
   }

@@ -2,21 +2,21 @@
 part of workshop
 
 // An example or a solution that's been read, and isn't a notebook.
-type Source { path: Name, contents: List<u8> }
+type FileContents { path: Name, bytes: List<u8> }
 
-fn Source.new(folder: Path, seen: SeenFile) -> Source {
+fn FileContents.new(folder: Path, seen: SeenFile) -> FileContents {
   path = seen.name()
   if path.split('/').has("..") { fail invalid_manifest("{path}: a path can't contain ..") }
   if has_notebook_name(path) { fail notebook_refusal(path) }
 
-  contents = read_file(folder, path)
-  seen.check_same(contents)
-  if Python.is_notebook(contents) { fail notebook_refusal(path) }
-  Source { path, contents }
+  bytes = read_file(folder, path)
+  seen.check_same(bytes)
+  if Python.is_notebook(bytes) { fail notebook_refusal(path) }
+  FileContents { path, bytes }
 }
 
-fn Source.parse(self) -> Tree {
-  Python.parse(@contents) catch syntax.InvalidPython(e) {
+fn FileContents.parse(self) -> Tree {
+  Python.parse(@bytes) catch syntax.InvalidPython(e) {
     place = if e.line is some(line) { "{@path}:{line}" } else { "{@path}" }
     fail InvalidWorkshop { message: "{place}: {e.message}" }
   }
