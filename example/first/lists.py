@@ -1,0 +1,2 @@
+odds = [1, 3, 5]
+print(odds[0])

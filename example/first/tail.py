@@ -1,0 +1,2 @@
+evens = [2, 4, 6]
+print(evens[1:])
